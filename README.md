@@ -1,0 +1,3 @@
+# spins
+
+Adds two quantum spins exactly, and checks students' Clebsch-Gordan expansions.
