@@ -1,0 +1,137 @@
+// The selection rules, which say what two spins can add up to, and which kets can take part.
+import ./half { Half }
+
+// The two spins that are being added, j1 and j2.
+pub type Spins { pub readonly first: Half, pub readonly second: Half }
+  claim @first.twice >= 0 and @second.twice >= 0
+  claim @first.twice + @second.twice <= 2 * half.max_size
+
+// The name of a combined state that exists, |J, M⟩.
+pub type Label {
+  pub readonly spins: Spins,
+  pub readonly total: Half,
+  pub readonly projection: Half,
+}
+  claim can_add_to(@spins, @total) and is_projection_of(@total, @projection)
+
+// A product state, |m1, m2⟩. It may be one that a student made up.
+pub data Ket { first: Half, second: Half }
+
+// Whether `number` is one of highest, highest - 1, …, lowest. All three are doubled.
+pub spec fn is_in_series(number: Int, lowest: Int, highest: Int) -> Bool {
+  lowest <= number <= highest and (highest - number) % 2 == 0
+}
+
+pub spec fn is_projection_of(spin: Half, projection: Half) -> Bool {
+  is_in_series(projection.twice, -spin.twice, spin.twice)
+}
+
+// Three spins couple if they make a triangle whose perimeter is whole.
+pub spec fn can_add_to(spins: Spins, total: Half) -> Bool {
+  (a, b, c) = (spins.first.twice, spins.second.twice, total.twice)
+  a <= b + c and b <= a + c and c <= a + b and (a + b + c) % 2 == 0
+}
+
+pub type Refusal =
+  | negative_spin(Half)
+  | too_large
+  | total_too_high(total: Half, highest: Half)
+  | total_too_low(total: Half, lowest: Half)
+  | total_out_of_step(total: Half, highest: Half)
+  | projection_too_large(projection: Half, total: Half)
+  | projection_out_of_step(projection: Half, total: Half)
+
+pub fn Refusal.reason(self) -> Text {
+  match self {
+    :negative_spin(spin) => "a spin of {spin} is impossible: a spin can't be negative"
+    :too_large => "spins that add to more than {half.max_size.with_commas()} aren't supported"
+    :total_too_high(total, highest) =>
+      "J = {total} is impossible: it can't exceed j1 + j2 = {highest}"
+    :total_too_low(total, lowest) =>
+      "J = {total} is impossible: it can't be less than |j1 - j2| = {lowest}"
+    :total_out_of_step(total, highest) =>
+      "J = {total} is impossible: it must differ from j1 + j2 = {highest} by a whole number"
+    :projection_too_large(projection, total) =>
+      "M = {projection} is impossible: |M| can't exceed J = {total}"
+    :projection_out_of_step(projection, total) =>
+      "M = {projection} is impossible: it must differ from J = {total} by a whole number"
+  }
+}
+
+pub fn Spins.new(first: Half, second: Half) -> Spins {
+  claim succeeds == (first.twice >= 0 and 0 <= second.twice <= 2_000_000_000 - first.twice)
+  claim if succeeds { result.first == first and result.second == second }
+
+  if first.twice < 0 { fail Refusal.negative_spin(first) }
+  if second.twice < 0 { fail Refusal.negative_spin(second) }
+  if first.twice + second.twice > 2 * half.max_size { fail Refusal.too_large }
+  Spins { first, second }
+}
+
+pub fn Spins.highest_total(self) -> Half { Half { twice: @first.twice + @second.twice } }
+pub fn Spins.lowest_total(self) -> Half { Half { twice: (@first.twice - @second.twice).abs() } }
+
+pub fn Label.new(spins: Spins, total: Half, projection: Half) -> Label {
+  claim succeeds == (can_add_to(spins, total) and is_projection_of(total, projection))
+  claim if succeeds {
+    result.spins == spins and result.total == total and result.projection == projection
+  }
+
+  // The reason that's given is true.
+  spec sum = spins.first.twice + spins.second.twice
+  spec difference = (spins.first.twice - spins.second.twice).abs()
+  claim if fails Refusal.total_too_high(_, _) { total.twice > sum }
+  claim if fails Refusal.total_too_low(_, _) { total.twice < difference }
+  claim if fails Refusal.total_out_of_step(_, _) { (sum - total.twice) % 2 != 0 }
+  claim if fails Refusal.projection_too_large(_, _) {
+    not (-total.twice <= projection.twice <= total.twice)
+  }
+
+  claim if fails Refusal.projection_out_of_step(_, _) { (total.twice - projection.twice) % 2 != 0 }
+
+  (lowest, highest) = (spins.lowest_total(), spins.highest_total())
+  if total.twice > highest.twice { fail Refusal.total_too_high(total, highest) }
+  if total.twice < lowest.twice { fail Refusal.total_too_low(total, lowest) }
+  if total.is_whole() != highest.is_whole() { fail Refusal.total_out_of_step(total, highest) }
+  if projection.twice.abs() > total.twice { fail Refusal.projection_too_large(projection, total) }
+  if projection.is_whole() != total.is_whole() {
+    fail Refusal.projection_out_of_step(projection, total)
+  }
+
+  Label { spins, total, projection }
+}
+
+// The selection rule that keeps a ket out of a state.
+pub type Exclusion = no_such_first | no_such_second | wrong_sum
+
+pub spec fn Label.allows(self, ket: Ket) -> Bool {
+  is_projection_of(@spins.first, ket.first)
+    and is_projection_of(@spins.second, ket.second)
+    and ket.first.twice + ket.second.twice == @projection.twice
+}
+
+pub fn Label.exclusion(self, ket: Ket) -> Exclusion? {
+  claim (result is none) == @allows(ket)
+
+  if not has_projection(@spins.first, ket.first) { return :no_such_first }
+  if not has_projection(@spins.second, ket.second) { return :no_such_second }
+  if ket.first.twice + ket.second.twice != @projection.twice { return :wrong_sum }
+  none
+}
+
+fn has_projection(spin: Half, projection: Half) -> Bool {
+  projection.twice.abs() <= spin.twice and projection.is_whole() == spin.is_whole()
+}
+
+pub Spins is Shown {
+  fn text(self) -> Text { "j1 = {@first} and j2 = {@second}" }
+}
+
+// J and M are named, so that a combined state can't be mistaken for a product state.
+pub Label is Shown {
+  fn text(self) -> Text { "|J={@total}, M={@projection}⟩" }
+}
+
+pub Ket is Shown {
+  fn text(self) -> Text { "|{@first},{@second}⟩" }
+}

@@ -1,0 +1,46 @@
+import ./samples
+
+fn refusal(numbers: Str) -> Text {
+  _ = samples.label(numbers) catch e { return e.reason() }
+  "allowed"
+}
+
+test "each impossible combination has its own reason" {
+  expect refusal(each("-1 1 1 0", "1 -1 1 0"))
+    == "a spin of -1 is impossible: a spin can't be negative"
+  expect refusal("1 1/2 5/2 1/2") == "J = 5/2 is impossible: it can't exceed j1 + j2 = 3/2"
+  expect refusal("1/2 2 1/2 1/2") == "J = 1/2 is impossible: it can't be less than |j1 - j2| = 3/2"
+  expect refusal("1 1 -1 0") == "J = -1 is impossible: it can't be less than |j1 - j2| = 0"
+  expect refusal("1 1/2 1 0")
+    == "J = 1 is impossible: it must differ from j1 + j2 = 3/2 by a whole number"
+  expect refusal("1 1 1 -2") == "M = -2 is impossible: |M| can't exceed J = 1"
+  expect refusal("1 1 1 -1/2")
+    == "M = -1/2 is impossible: it must differ from J = 1 by a whole number"
+}
+
+test "the smallest and the largest spins are allowed" {
+  expect refusal(each("0 0 0 0", "1000000000 0 1000000000 -1000000000")) == "allowed"
+  expect refusal("1000000000 1/2 0 0")
+    == "spins that add to more than 1,000,000,000 aren't supported"
+}
+
+test "there are as many combined states as product states" {
+  spins = Spins(Half { twice: each(0..8) }, Half { twice: each(0..8) })
+  var count = 0
+  for total in -20..=20 {
+    for projection in -20..=20 {
+      _ = Label(spins, Half { twice: total }, Half { twice: projection }) catch _ { continue }
+      count += 1
+    }
+  }
+
+  expect count == (spins.first.twice + 1) * (spins.second.twice + 1)
+}
+
+test "a ket is excluded by the rule that it breaks" {
+  label = samples.label("1 1/2 3/2 1/2")
+  expect label.exclusion(samples.ket(each("1 -1/2", "0 1/2"))) is none
+  expect label.exclusion(samples.ket(each("2 -3/2", "1/2 0"))) == :no_such_first
+  expect label.exclusion(samples.ket(each("-1 3/2", "1 0"))) == :no_such_second
+  expect label.exclusion(samples.ket("1 1/2")) == :wrong_sum
+}

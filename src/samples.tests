@@ -1,0 +1,17 @@
+// Short ways for tests to write the program's values.
+import ./coupling { Ket, Label, Spins }
+import ./half { Half }
+
+pub fn number(text: Str) -> Half { half.parse(text) else panic("a sample isn't a half") }
+
+// Takes "m1 m2".
+pub fn ket(text: Str) -> Ket {
+  numbers = text.words().map(word => number(word))
+  Ket { first: numbers[0], second: numbers[1] }
+}
+
+// Takes "j1 j2 J M".
+pub fn label(text: Str) -> Label {
+  numbers = text.words().map(word => number(word))
+  Label(Spins(numbers[0], numbers[1]), numbers[2], numbers[3])
+}
