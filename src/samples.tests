@@ -1,6 +1,7 @@
 // Short ways for tests to write the program's values.
 import ./coupling { Ket, Label, Spins }
 import ./half { Half }
+import ./rational { MathBig, Rational }
 
 pub fn number(text: Str) -> Half { half.parse(text) else panic("a sample isn't a half") }
 
@@ -14,4 +15,8 @@ pub fn ket(text: Str) -> Ket {
 pub fn label(text: Str) -> Label {
   numbers = text.words().map(word => number(word))
   Label(Spins(numbers[0], numbers[1]), numbers[2], numbers[3])
+}
+
+pub fn fraction(numerator: Int, denominator: Int = 1) -> Rational {
+  MathBig.divide(Rational.from_int(numerator), Rational.from_int(denominator))
 }
