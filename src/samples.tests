@@ -2,6 +2,7 @@
 import ./coupling { Ket, Label, Spins }
 import ./half { Half }
 import ./rational { MathBig, Rational }
+import ./root { Root }
 
 pub fn number(text: Str) -> Half { half.parse(text) else panic("a sample isn't a half") }
 
@@ -19,4 +20,9 @@ pub fn label(text: Str) -> Label {
 
 pub fn fraction(numerator: Int, denominator: Int = 1) -> Rational {
   MathBig.divide(Rational.from_int(numerator), Rational.from_int(denominator))
+}
+
+// The sign goes outside the root, so `signed_root(-2, 3)` is -√(2/3).
+pub fn signed_root(numerator: Int, denominator: Int = 1) -> Root {
+  Root { signed_square: fraction(numerator, denominator) }
 }
