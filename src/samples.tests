@@ -1,5 +1,6 @@
 // Short ways for tests to write the program's values.
 import ./coupling { Ket, Label, Spins }
+import ./expansion { Expansion }
 import ./half { Half }
 import ./rational { MathBig, Rational }
 import ./root { Root }
@@ -25,4 +26,14 @@ pub fn fraction(numerator: Int, denominator: Int = 1) -> Rational {
 // The sign goes outside the root, so `signed_root(-2, 3)` is -√(2/3).
 pub fn signed_root(numerator: Int, denominator: Int = 1) -> Root {
   Root { signed_square: fraction(numerator, denominator) }
+}
+
+// Takes each term's ket, and the numerator and denominator of its signed root.
+pub fn sum_of(terms: [(Str, Int, Int)]) -> Expansion {
+  var sum = Expansion()
+  for (name, numerator, denominator) in terms {
+    sum.add(ket(name), signed_root(numerator, denominator))
+  }
+
+  sum
 }

@@ -1,0 +1,62 @@
+// Sums of product states, such as √(1/3)|1,-1/2⟩ + √(2/3)|0,1/2⟩.
+import ./coupling { Ket }
+import ./rational { MathBig, Rational }
+import ./root { Root }
+
+// A ket whose coefficient is zero is left out, so `==` compares vectors, whatever their order.
+pub type Expansion { pub readonly terms: Map<Ket, Root> }
+  claim every _, coefficient in @terms { not coefficient.is_zero() }
+
+// Two coefficients of this ket didn't add to a single root.
+pub data UnlikeRoots { ket: Ket }
+
+pub fn Expansion.new() -> Expansion { Expansion { terms: Map() } }
+
+// Adds a term, and collects it with any other of the same ket.
+pub fn Expansion.add(edit self, ket: Ket, coefficient: Root) {
+  earlier = @terms.get(ket) else Root.zero()
+  sum = coefficient.plus(earlier) else fail UnlikeRoots { ket }
+  @set(ket, sum)
+}
+
+pub fn Expansion.set(edit self, ket: Ket, take coefficient: Root) {
+  if not coefficient.is_zero() {
+    @terms[ket] = coefficient
+  } else if @terms.has(ket) {
+    @terms.retain((other, _) => other != ket)
+  }
+}
+
+pub fn Expansion.times(self, factor: Root) -> Expansion {
+  var product = Expansion()
+  for ket, coefficient in @terms { product.set(ket, coefficient.times(factor)) }
+  product
+}
+
+pub fn Expansion.over(self, divisor: Root) -> Expansion { @times(Root.one().over(divisor)) }
+
+pub fn Expansion.sum_of_squares(self) -> Rational {
+  var sum = Rational.from_int(0)
+  for _, coefficient in @terms { sum = MathBig.add(sum, coefficient.square()) }
+  sum
+}
+
+pub fn Expansion.format(self) -> Text {
+  if @terms.is_empty() { return "0" }
+
+  var text = ""
+  for ket, coefficient in @terms {
+    size = coefficient.abs()
+    text.add(sign_before(text.is_empty(), coefficient.is_negative()))
+    text.add(if size == Root.one() { "{ket}" } else { "{size.format()} {ket}" })
+  }
+
+  text
+}
+
+table sign_before(is_first: Bool, is_negative: Bool) -> Str {
+  true  | false => ""
+  true  | true  => "-"
+  false | false => " + "
+  false | true  => " - "
+}
