@@ -43,3 +43,12 @@ func wholeSqrt(n *big.Int) *big.Int {
 	}
 	return root
 }
+
+func CommonDenominator(fractions []Rational) *big.Int {
+	common := big.NewInt(1)
+	for _, fraction := range fractions {
+		shared := new(big.Int).GCD(nil, nil, common, fraction.Denominator)
+		common.Mul(common, new(big.Int).Quo(fraction.Denominator, shared))
+	}
+	return common
+}

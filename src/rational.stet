@@ -13,6 +13,9 @@ pub port MathBig {
 
   // Returns none unless `a` is the square of a fraction.
   exact_sqrt(a: Rational) readonly -> Rational?
+
+  // Returns the least common multiple of the denominators.
+  common_denominator(fractions: [Rational]) readonly -> Nat
 }
 
 pub fn Rational.from_int(number: Int) -> Rational {
@@ -28,4 +31,33 @@ pub Rational is Shown {
   fn text(self) -> Text {
     if @is_whole() { "{@numerator}" } else { "{@numerator}/{@denominator}" }
   }
+}
+
+// Whether the fractions can all be written over `common`, with numerators that add up to it.
+pub spec fn add_to_one(fractions: [Rational], common: Int) -> Bool {
+  common > 0
+    and fractions.all(fraction => fraction.fits_over(common))
+    and fractions.sum(fraction => fraction.numerator_over(common)) == common
+}
+
+spec fn Rational.fits_over(self, common: Int) -> Bool { common % @denominator.value() == 0 }
+
+spec fn Rational.numerator_over(self, common: Int) -> Int {
+  @numerator.value() * (common / @denominator.value())
+}
+
+// This uses Stet's proved integers, so that Go's arithmetic isn't the judge of its own results.
+pub fn is_sum_one(fractions: [Rational], common: Nat) -> Bool {
+  claim result == add_to_one(fractions, common.value())
+
+  var sum = Integer.from_int(0)
+  for at, fraction in fractions {
+    invariant sum.value() == fractions[..at].sum(done => done.numerator_over(common.value()))
+
+    division = common.div_rem(fraction.denominator) else panic("a denominator is never zero")
+    if not division.remainder.is_zero() { return false }
+    sum = sum.add(fraction.numerator.mul(division.quotient.to_integer()))
+  }
+
+  not common.is_zero() and sum.compare(common.to_integer()) == 0
 }
