@@ -101,6 +101,14 @@ pub fn Label.new(spins: Spins, total: Half, projection: Half) -> Label {
   Label { spins, total, projection }
 }
 
+pub fn Label.top(self) -> Label { Label { ..self, projection: @total } }
+
+pub fn Label.lowered(self) -> Label {
+  require @projection != @total.negated()
+
+  Label { ..self, projection: @projection.plus(-1) }
+}
+
 // The selection rule that keeps a ket out of a state.
 pub type Exclusion = no_such_first | no_such_second | wrong_sum
 

@@ -19,6 +19,10 @@ pub fn Expansion.add(edit self, ket: Ket, coefficient: Root) {
   @set(ket, sum)
 }
 
+pub fn Expansion.add_all(edit self, other: Expansion) {
+  for ket, coefficient in other.terms { @add(ket, coefficient) }
+}
+
 pub fn Expansion.set(edit self, ket: Ket, take coefficient: Root) {
   if not coefficient.is_zero() {
     @terms[ket] = coefficient

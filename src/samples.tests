@@ -37,3 +37,16 @@ pub fn sum_of(terms: [(Str, Int, Int)]) -> Expansion {
 
   sum
 }
+
+// Returns every combined state of two spins, which are given doubled.
+pub fn all_labels(first: Int, second: Int) -> List<Label> {
+  spins = Spins(Half { twice: first }, Half { twice: second })
+  var labels = List<Label>()
+  for total in (first - second).abs()..=first + second by 2 {
+    for projection in -total..=total by 2 {
+      labels.push(Label(spins, Half { twice: total }, Half { twice: projection }))
+    }
+  }
+
+  labels
+}

@@ -1,0 +1,80 @@
+import big { Integer }
+import ./samples
+
+fn derived(numbers: Str) -> Text { state_of(samples.label(numbers)).expansion.format() }
+
+test "states match the standard tables" {
+  expect derived("0 0 0 0") == "|0,0⟩"
+  expect derived("1/2 1/2 1 0") == "√(1/2) |1/2,-1/2⟩ + √(1/2) |-1/2,1/2⟩"
+  expect derived("1/2 1/2 0 0") == "√(1/2) |1/2,-1/2⟩ - √(1/2) |-1/2,1/2⟩"
+  expect derived("1 1/2 1/2 -1/2") == "√(1/3) |0,-1/2⟩ - √(2/3) |-1,1/2⟩"
+  expect derived("1 1 1 0") == "√(1/2) |1,-1⟩ - √(1/2) |-1,1⟩"
+  expect derived("2 1 1 0") == "√(3/10) |1,-1⟩ - √(2/5) |0,0⟩ + √(3/10) |-1,1⟩"
+}
+
+test "the largest spins don't overflow" {
+  expect derived("500000000 500000000 1000000000 999999999")
+    == "√(1/2) |500000000,499999999⟩ + √(1/2) |499999999,500000000⟩"
+}
+
+test "each step is one lower than the last" {
+  var projections = List<Text>()
+  _ = derive(
+    samples.label("2 1/2 5/2 -1/2"),
+    step => projections.push("{step.state.label.projection}"),
+  )
+  expect projections == ["5/2", "3/2", "1/2", "-1/2"]
+}
+
+// Returns the product of the factorials of some numbers, which are given doubled.
+fn factorials(doubled: [Int]) -> Integer {
+  var product = Integer.from_int(1)
+  for number in doubled {
+    for factor in 1..=number / 2 { product = product.mul_int(factor) }
+  }
+
+  product
+}
+
+// Racah's closed formula, which uses neither lowering nor Go. It returns the numerator and the
+// denominator of the coefficient's square, with the coefficient's sign.
+fn racah(label: Label, m1: Int, m2: Int) -> (Integer, Integer) {
+  (j1, j2) = (label.spins.first.twice, label.spins.second.twice)
+  (j, m) = (label.total.twice, label.projection.twice)
+
+  var sum = Integer.from_int(0), sum_denominator = Integer.from_int(1)
+  for k in 0..=j1 + j2 - j by 2 {
+    numbers = [k, j1 + j2 - j - k, j1 - m1 - k, j2 + m2 - k, j - j2 + m1 + k, j - j1 - m2 + k]
+    if numbers.any(number => number < 0) { continue }
+
+    divisor = factorials(numbers)
+    sum = sum.mul(divisor).add(sum_denominator.mul_int(if k % 4 == 0 { 1 } else { -1 }))
+    sum_denominator = sum_denominator.mul(divisor)
+  }
+
+  triangle = factorials([j + j1 - j2, j - j1 + j2, j1 + j2 - j]).mul_int(j + 1)
+  projections = factorials([j + m, j - m, j1 + m1, j1 - m1, j2 + m2, j2 - m2])
+  numerator = triangle.mul(projections).mul(sum).mul(sum.abs())
+  (numerator, factorials([j1 + j2 + j + 2]).mul(sum_denominator.pow(2)))
+}
+
+fn expect_racah(label: Label) {
+  terms = state_of(label).expansion.terms
+  for m1 in -label.spins.first.twice..=label.spins.first.twice by 2 {
+    m2 = label.projection.twice - m1
+    if m2.abs() > label.spins.second.twice { continue }
+
+    ket = Ket { first: Half { twice: m1 }, second: Half { twice: m2 } }
+    found = (terms.get(ket) else Root.zero()).signed_square
+    (numerator, denominator) = racah(label, m1, m2)
+    expect found.numerator.mul(denominator) == numerator.mul(found.denominator.to_integer())
+  }
+}
+
+test "every state of spins up to 4 matches Racah's formula" {
+  for label in samples.all_labels(each(0..9), each(0..9)) { expect_racah(label) }
+}
+
+test "states whose fractions don't fit an Int match Racah's formula" {
+  expect_racah(samples.label(each("40 61/2 71/2 -3/2", "50 50 100 0", "35 35 37 0")))
+}
