@@ -52,3 +52,7 @@ func CommonDenominator(fractions []Rational) *big.Int {
 	}
 	return common
 }
+
+func ToDecimal(a Rational, places uint8) string {
+	return toRat(a).FloatString(int(places))
+}

@@ -16,6 +16,9 @@ pub port MathBig {
 
   // Returns the least common multiple of the denominators.
   common_denominator(fractions: [Rational]) readonly -> Nat
+
+  // Rounds to that many decimal places, with halves away from zero.
+  to_decimal(a: Rational, places: u8) readonly -> Text
 }
 
 pub fn Rational.from_int(number: Int) -> Rational {

@@ -32,3 +32,5 @@ pub fn State.checked(label: Label, take sum: Expansion) -> State? {
 
   State { label, expansion: sum, common_denominator }
 }
+
+pub fn State.format(self) -> Text { "{@label} = {@expansion.format()}" }

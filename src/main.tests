@@ -1,0 +1,52 @@
+// These tests run the real main, with the real Go, on a simulated machine.
+import server/scenarios { CommandResult, run_command }
+
+fn with_tool(scene: fn()) { scenarios.run(main, autostart: false, scene) }
+
+fn printed(text: Str) -> CommandResult { CommandResult { stdout: "{text}\n" } }
+
+fn refused(reason: Str) -> CommandResult {
+  CommandResult { exit_code: 2, stderr: "spins: {reason}\n" }
+}
+
+test "states lists the triplet and the singlet" with scenarios {
+  expected = """
+    The combined states of j1 = 1/2 and j2 = 1/2, in terms of |m1,m2⟩:
+
+    |J=1, M=1⟩ = |1/2,1/2⟩
+    |J=1, M=0⟩ = √(1/2) |1/2,-1/2⟩ + √(1/2) |-1/2,1/2⟩
+    |J=1, M=-1⟩ = |-1/2,-1/2⟩
+
+    |J=0, M=0⟩ = √(1/2) |1/2,-1/2⟩ - √(1/2) |-1/2,1/2⟩
+    """
+  with_tool(() => { expect run_command("states 1/2 0.5") == printed(expected) })
+}
+
+test "measure gives exact probabilities, and marks a rounded percentage" with scenarios {
+  expected = """
+    |J=1/2, M=-1/2⟩ = √(1/3) |0,-1/2⟩ - √(2/3) |-1,1/2⟩
+
+    Measuring the z component of each spin gives:
+      m1    m2  probability
+       0  -1/2  1/3          ≈ 33.33%
+      -1   1/2  2/3          ≈ 66.67%
+    The probabilities add to exactly 1.
+    """
+  with_tool(() => {
+    expect run_command("measure 1 1/2 1/2 -1/2") == printed(expected)
+    expect run_command("measure 1/2 1/2 0 0").stdout.contains("1/2          = 50.00%")
+  })
+}
+
+test "an impossible request prints only its reason" with scenarios {
+  with_tool(() => {
+    expect run_command("measure 1 1/2 5/2 1/2")
+      == refused("J = 5/2 is impossible: it can't exceed j1 + j2 = 3/2")
+    expect run_command("states -1/2 1")
+      == refused("a spin of -1/2 is impossible: a spin can't be negative")
+
+    third = run_command("states 1/3 1")
+    expect third.exit_code == 2 and third.stdout == ""
+    expect third.stderr.contains("must be a multiple of 1/2")
+  })
+}
