@@ -50,9 +50,8 @@ pub fn Expansion.format(self) -> Text {
 
   var text = ""
   for ket, coefficient in @terms {
-    size = coefficient.abs()
     text.add(sign_before(text.is_empty(), coefficient.is_negative()))
-    text.add(if size == Root.one() { "{ket}" } else { "{size.format()} {ket}" })
+    text.add(coefficient.abs().format_times("{ket}"))
   }
 
   text

@@ -3,14 +3,18 @@ import cli
 import io
 import system
 import ./coupling { Label, Spins }
+import ./derivation
 import ./half { Half }
 import ./ladder
 import ./measurement
 
 // Adds two quantum spins exactly. Write each number like 1, 3/2 or -0.5.
 type Command =
-  | states(j1: Half, j2: Half)  // list every combined state of two spins
-  // print a state and its measurement probabilities
+  // list every combined state of two spins
+  | states(j1: Half, j2: Half)
+  // work out a state step by step, and print its probabilities
+  | derive(j1: Half, j2: Half, j: Half, m: Half)
+  // print just the state and its probabilities
   | measure(j1: Half, j2: Half, j: Half, m: Half)
 
 Command is cli.Cli
@@ -24,6 +28,17 @@ fn print_states(spins: Spins) {
   }
 }
 
+fn print_derivation(label: Label) {
+  Console.print("{derivation.introduction(label)}\n")
+  var step_number = 0
+  state = ladder.derive(label, step => {
+    step_number += 1
+    Console.print("{derivation.format_step(step_number, step)}\n")
+  })
+
+  Console.print(measurement.format(state))
+}
+
 fn print_measurement(label: Label) {
   state = ladder.state_of(label)
   Console.print("{state.format()}\n\n{measurement.format(state)}")
@@ -32,6 +47,7 @@ fn print_measurement(label: Label) {
 fn run(command: Command) -> u8 {
   match command {
     :states(j1, j2) => print_states(Spins(j1, j2))
+    :derive(j1, j2, j, m) => print_derivation(Label(Spins(j1, j2), j, m))
     :measure(j1, j2, j, m) => print_measurement(Label(Spins(j1, j2), j, m))
   }
 

@@ -50,3 +50,45 @@ test "an impossible request prints only its reason" with scenarios {
     expect third.stderr.contains("must be a multiple of 1/2")
   })
 }
+
+test "derive shows all of its working" with scenarios {
+  expected = """
+    Deriving |J=1, M=0⟩ for j1 = 3/2 and j2 = 1/2, in terms of |m1,m2⟩.
+    J± = J1± + J2±, and each acts by J± |j,m⟩ = √(j(j+1) - m(m±1)) |j,m±1⟩.
+
+    Step 1: find the top of the ladder
+      Write |J=1, M=1⟩ as c1 |3/2,-1/2⟩ + c2 |1/2,1/2⟩.
+      By convention c1 is positive, so start from c1 = 1.
+      The state can't be raised, so each ket that J+ makes has to cancel:
+        |3/2,1/2⟩: c1 + √3 c2 = 0, so c2 = -√(1/3)
+      The squares add to 4/3, so divide by √(4/3):
+        |J=1, M=1⟩ = √(3/4) |3/2,-1/2⟩ - 1/2 |1/2,1/2⟩
+
+    Step 2: lower to M = 0
+      Apply J- to the combined state, and to each of its kets:
+        J- |J=1, M=1⟩ = √2 |J=1, M=0⟩
+        J- |3/2,-1/2⟩ = √3 |1/2,-1/2⟩
+        J- |1/2,1/2⟩ = |1/2,-1/2⟩ + 2 |-1/2,1/2⟩
+      Multiply by those kets' coefficients, and collect like terms:
+        √2 |J=1, M=0⟩ = |1/2,-1/2⟩ - |-1/2,1/2⟩
+      Divide by √2:
+        |J=1, M=0⟩ = √(1/2) |1/2,-1/2⟩ - √(1/2) |-1/2,1/2⟩
+
+    Measuring the z component of each spin gives:
+        m1    m2  probability
+       1/2  -1/2  1/2          = 50.00%
+      -1/2   1/2  1/2          = 50.00%
+    The probabilities add to exactly 1.
+    """
+  with_tool(() => {
+    expect run_command("derive 3/2 1/2 1 0") == printed(expected)
+  })
+}
+
+test "derive skips the working that does nothing" with scenarios {
+  with_tool(() => {
+    working = run_command("derive 1/2 0 1/2 -1/2").stdout
+    expect working.contains("Only one product state has m1 + m2 = 1/2:\n")
+    expect working.contains("collect like terms:\n    |J=1/2, M=-1/2⟩ = |-1/2,0⟩\n\nMeasuring")
+  })
+}

@@ -57,3 +57,8 @@ pub fn Root.format(self) -> Text {
   square = @square()
   if square.is_whole() { "{sign}√{square}" } else { "{sign}√({square})" }
 }
+
+// Writes the number as the coefficient of a symbol, leaving out a 1.
+pub fn Root.format_times(self, symbol: Str) -> Text {
+  if self == Root.one() { symbol } else { "{@format()} {symbol}" }
+}
