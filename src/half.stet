@@ -3,6 +3,9 @@
 // The ladder operators multiply two quantum numbers, and this keeps that product inside an Int.
 pub const max_size = 1_000_000_000
 
+// What to say of text that `parse` refuses.
+pub const requirement = "must be a multiple of 1/2, such as 1, 3/2 or 1.5, and at most a billion"
+
 pub type Twice = Int where -2 * max_size <= it <= 2 * max_size
 
 // The number is kept doubled, so 3/2 is `Half { twice: 3 }`.
@@ -19,7 +22,7 @@ pub Half is Shown {
 }
 
 pub Half is FromText {
-  misfit = "must be a multiple of 1/2, such as 1, 3/2 or 1.5, and at most a billion"
+  misfit = requirement
 
   fn read(text: Str) -> Half? { parse(text) }
 }

@@ -21,8 +21,12 @@ pub port MathBig {
   to_decimal(a: Rational, places: u8) readonly -> Text
 }
 
+pub fn Rational.from_integer(take number: Integer) -> Rational {
+  Rational { numerator: number, denominator: Nat.from_u64(1) }
+}
+
 pub fn Rational.from_int(number: Int) -> Rational {
-  Rational { numerator: Integer.from_int(number), denominator: Nat.from_u64(1) }
+  Rational.from_integer(Integer.from_int(number))
 }
 
 pub fn Rational.sign(self) -> Int { @numerator.sign() }

@@ -1,0 +1,159 @@
+// Reads a student's expansion, such as (|1,-1/2> + sqrt(2) |0,1/2>) / sqrt(3).
+//
+//   sum     = product, with more joined by + or -
+//   product = an optional sign, and factors joined by *, / or nothing
+//   factor  = number | √ factor | ket | ( sum )
+import big { Integer }
+import scan { Scanner }
+import ./coupling { Ket }
+import ./expansion { Expansion }
+import ./half { Half }
+import ./rational { MathBig, Rational }
+import ./root { Root }
+
+const number_bytes = ascii_set("0123456789.")
+const projection_bytes = ascii_set("0123456789./+-")
+
+type Value = number(Root) | kets(Expansion)
+
+pub fn parse(text: Str) -> Expansion {
+  // Text that's pasted from a typeset page has its own minus sign.
+  plain = text.replace("−", "-")
+  var input = scan.new(plain)
+  value = parse_sum(edit input) catch TooDeep(_) { fail input.error("this is nested too deeply") }
+  if input.skip_to_token() is not none {
+    fail input.error("expected +, - or the end of the answer")
+  }
+
+  :kets(sum) = value else fail input.error("expected a ket, such as |1,-1/2>")
+  sum
+}
+
+fn parse_sum(edit input: Scanner) -> Value {
+  start = next_offset(edit input)
+  first = parse_product(edit input)
+  if not is_at_sign(edit input) { return first }
+
+  :kets(first_kets) = first else fail input.error_at(start, "this term has no ket")
+  var sum = first_kets
+  while is_at_sign(edit input) {
+    // A minus is left to be read as the product's own sign.
+    _ = input.eat("+")
+    at = next_offset(edit input)
+    :kets(more) = parse_product(edit input) else fail input.error_at(at, "this term has no ket")
+    sum.add_all(more) catch e {
+      fail input.error_at(at, "the coefficients of {e.ket} don't add to a single root")
+    }
+  }
+
+  :kets(sum)
+}
+
+fn parse_product(edit input: Scanner) -> Value {
+  is_negative = not input.eat_token("+") and input.eat_token("-")
+  var product = parse_factor(edit input), follows_division = false
+  loop {
+    at = next_offset(edit input)
+    is_division = input.eat("/")
+    has_operator = is_division or input.eat("*")
+    if not has_operator and not starts_factor(input.rest) { break }
+
+    var factor = parse_factor(edit input)
+    if follows_division and not has_operator and factor is :number(_) {
+      fail input.error_at(at, "a/b c is ambiguous, so write a/(b c) or (a/b) c")
+    }
+
+    if is_division {
+      :number(divisor) = factor else fail input.error_at(at, "can't divide by a ket")
+      if divisor.is_zero() { fail input.error_at(at, "can't divide by zero") }
+      factor = :number(Root.one().over(divisor))
+    }
+
+    product =
+      multiply(product, factor) else fail input.error_at(at, "expected + or - between two kets")
+    follows_division = is_division
+  }
+
+  if is_negative { product.times(Root.one().negated()) } else { product }
+}
+
+// Whether what comes next can multiply with no `*`. Digits can't, or 1 1/2 would be read as 1/2.
+fn starts_factor(rest: Str) -> Bool {
+  ["(", "|", "√", "sqrt"].any(opening => rest.starts_with(opening))
+}
+
+fn parse_factor(edit input: Scanner) -> Value {
+  max_depth 200  // One student's answer mustn't overflow the stack while a class is being graded.
+
+  at = next_offset(edit input)
+  if input.eat("|") { return :kets(parse_ket(edit input)) }
+
+  if input.eat("(") {
+    inner = parse_sum(edit input)
+    input.expect_token(")")
+    return inner
+  }
+
+  if input.eat("√") or input.eat("sqrt") {
+    return square_root(parse_factor(edit input))
+      else fail input.error_at(at, "what's under a root must be a fraction that isn't negative")
+  }
+
+  number = parse_decimal(input.eat_while(number_bytes))
+    else fail input.error_at(at, "expected a number, a square root or a ket")
+  :number(Root.from_rational(number))
+}
+
+// Reads what follows a ket's opening bar.
+fn parse_ket(edit input: Scanner) -> Expansion {
+  first = parse_projection(edit input)
+  input.expect_token(",")
+  second = parse_projection(edit input)
+  if not input.eat_token("⟩") { input.expect_token(">") }
+
+  var term = Expansion()
+  term.set(Ket { first, second }, Root.one())
+  term
+}
+
+fn parse_projection(edit input: Scanner) -> Half {
+  at = next_offset(edit input)
+  half.parse(input.eat_while(projection_bytes)) else fail input.error_at(at, "m {half.requirement}")
+}
+
+// A decimal is taken exactly as it's written, so 0.707 isn't √(1/2).
+fn parse_decimal(text: Str) -> Rational? {
+  (whole, decimals) = text.cut('.')
+  places = decimals else ""
+  digits = try Integer.parse_decimal("{whole}{places}", max_digits: text.size)
+  scale = Integer.from_int(10).pow(places.size)
+  MathBig.divide(Rational.from_integer(digits), Rational.from_integer(scale))
+}
+
+fn square_root(value: Value) -> Value? {
+  :number(number) = value else return none
+  square = try number.to_rational()
+  if square.sign() < 0 { none } else { :number(Root.sqrt(square)) }
+}
+
+// Returns none if both have kets.
+fn multiply(left: Value, right: Value) -> Value? {
+  if right is :number(factor) { return left.times(factor) }
+  if left is :number(factor) { return right.times(factor) }
+  none
+}
+
+fn Value.times(self, factor: Root) -> Value {
+  match self {
+    :number(number) => :number(number.times(factor))
+    :kets(sum) => :kets(sum.times(factor))
+  }
+}
+
+fn is_at_sign(edit input: Scanner) -> Bool { input.skip_to_token() is some('+' | '-') }
+
+// Skips any spaces, and returns where the next token starts.
+fn next_offset(edit input: Scanner) -> Size {
+  _ = input.skip_to_token()
+  input.offset()
+}

@@ -1,0 +1,59 @@
+import ./samples { signed_root, sum_of }
+
+test "the usual ways to write the singlet all mean the same" {
+  text = each(
+    "sqrt(1/2)|1/2,-1/2> - sqrt(1/2)|-1/2,1/2>",
+    "1/sqrt(2) (|+1/2,-1/2> - |-1/2,+1/2>)",
+    "(|0.5, -0.5> - | -0.5 , 0.5 >) / sqrt2",
+    "−√2/2 |−1/2,1/2⟩ + 1/√2 * |1/2,−1/2⟩",
+    " +√0.5|1/2,-1/2> + -2/(2√2)|-1/2,1/2> ",
+    "(1/2)√2 |1/2,-1/2> - 1/2*√2 |-1/2,1/2> + 0|1/2,1/2>",
+    "√(1/8) (|1/2,-1/2> - 2|-1/2,1/2> + |1/2,-1/2>)",
+    "-(|-1/2,1/2> - |1/2,-1/2>) / 2 / √(1/2)",
+  )
+  expect parse(text) == sum_of([("1/2 -1/2", 1, 2), ("-1/2 1/2", -1, 2)])
+}
+
+test "a root covers only the next factor" { expect parse("√2/3 |0,0>") == sum_of([("0 0", 2, 9)]) }
+
+test "a decimal is exact" {
+  expect parse("0.707|0,0>") == sum_of([("0 0", 499_849, 1_000_000)])
+}
+
+fn problem(text: Str) -> Text {
+  _ = parse(text) catch e { return "{e.column}: {e.message}" }
+  "none"
+}
+
+test "a mistake is reported with its column" {
+  expect problem(each("", "i|0,0>", "1.2.3|0,0>", "."))
+    == "1: expected a number, a square root or a ket"
+  expect problem("1/2") == "4: expected a ket, such as |1,-1/2>"
+  expect problem("1 + |0,0>") == "1: this term has no ket"
+  expect problem("−|0,0⟩ + 1") == "10: this term has no ket"
+  expect problem("1 1/2|0,0>") == "3: expected +, - or the end of the answer"
+  expect problem("1/2√3 |0,0>") == "4: a/b c is ambiguous, so write a/(b c) or (a/b) c"
+  expect problem("|0,0>/0") == "6: can't divide by zero"
+  expect problem("1/|0,0>") == "2: can't divide by a ket"
+  expect problem("|0,0> |1,1>") == "7: expected + or - between two kets"
+  expect problem("|1/3,0>") == "2: m {half.requirement}"
+  expect problem("√2|0,0> + √3|0,0>") == "11: the coefficients of |0,0⟩ don't add to a single root"
+  expect problem(each("√(-1)", "√√2", "√|0,0>"))
+    == "1: what's under a root must be a fraction that isn't negative"
+  expect problem(each("(", "√").repeat(100_000)) == "201: this is nested too deeply"
+}
+
+test "what's printed reads back" (terms: List<(Ket, Int, u16)>) {
+  var sum = Expansion()
+  for (ket, numerator, denominator) in terms {
+    sum.set(ket, signed_root(numerator, denominator + 1))
+  }
+
+  if not sum.terms.is_empty() { expect parse(sum.format()) == sum }
+}
+
+const pieces = ["|1,0>", "|0,1⟩", "|", "(", ")", "√", "+", "-", "*", "/", "0", "2", ".", " ", "é"]
+
+test "any jumble is read or refused, without a panic" (choices: List<u8>) {
+  _ = problem(choices.map(choice => pieces[Int(choice) % pieces.size]).join(""))
+}
