@@ -12,10 +12,15 @@ pub data UnlikeRoots { ket: Ket }
 
 pub fn Expansion.new() -> Expansion { Expansion { terms: Map() } }
 
+pub fn Expansion.coefficient(self, ket: Ket) -> Root { @terms.get(ket) else Root.zero() }
+
+pub fn Expansion.kets_not_in(self, other: Expansion) -> List<Ket> {
+  @terms.keys().filter(ket => not other.terms.has(ket))
+}
+
 // Adds a term, and collects it with any other of the same ket.
 pub fn Expansion.add(edit self, ket: Ket, coefficient: Root) {
-  earlier = @terms.get(ket) else Root.zero()
-  sum = coefficient.plus(earlier) else fail UnlikeRoots { ket }
+  sum = coefficient.plus(@coefficient(ket)) else fail UnlikeRoots { ket }
   @set(ket, sum)
 }
 

@@ -1,0 +1,168 @@
+// Compares a student's expansion with the derived state, and says what's wrong with it.
+import ./coupling { Ket }
+import ./expansion { Expansion }
+import ./rational { Rational }
+import ./root { Root }
+import ./state { State }
+
+pub type Verdict = correct | correct_but_for_sign | rejected(Mistakes)
+
+// Each kind is found apart from the others, so that one doesn't hide another.
+pub data Mistakes {
+  forbidden: List<Ket>,  // in the answer, but not in the state
+  missing: List<Ket>,    // in the state, but not in the answer
+  scaling: Scaling?,
+  signs: MixedSigns?,
+}
+
+pub type Scaling =
+  | overall(factor: Root)    // Every size is this many times what it should be.
+  | uneven(kets: List<Ket>)  // These sizes are wrong, and no one factor would put them right.
+
+pub data MixedSigns { matching: List<Ket>, reversed: List<Ket> }
+
+fn Mistakes.is_empty(self) -> Bool {
+  @forbidden.is_empty() and @missing.is_empty() and @scaling is none and @signs is none
+}
+
+// Whether both have the ket, and its coefficient in `given` is `sign` times the one in `expected`.
+spec fn agrees_at(expected: Expansion, given: Expansion, ket: Ket, sign: Int) -> Bool {
+  expected.terms.get(ket) is some(right)
+    and given.terms.get(ket) is some(written)
+    and written.signed_square.numerator.value() == sign * right.signed_square.numerator.value()
+    and written.signed_square.denominator == right.signed_square.denominator
+}
+
+spec fn agrees(expected: Expansion, given: Expansion, sign: Int) -> Bool {
+  every ket: Ket {
+    if expected.terms.has(ket) or given.terms.has(ket) { agrees_at(expected, given, ket, sign) }
+  }
+}
+
+pub fn grade(state: State, given: Expansion) -> Verdict {
+  // The state is accepted, and so is its negative, and nothing else is.
+  claim (result is :correct) == agrees(state.expansion, given, 1)
+  claim (result is :correct_but_for_sign) == agrees(state.expansion, given, -1)
+
+  // Reversing only some signs is reported as that, whatever else is right or wrong.
+  claim every kept: Ket, flipped: Ket {
+    if agrees_at(state.expansion, given, kept, 1)
+        and agrees_at(state.expansion, given, flipped, -1) {
+      result is :rejected(found) and found.signs is not none
+    }
+  }
+
+  // Nobody is rejected without a reason.
+  claim if result is :rejected(found) { not found.is_empty() }
+
+  // A term is called forbidden or missing exactly when it is.
+  claim if result is :rejected(found) {
+    every ket: Ket {
+      found.forbidden.has(ket) == (given.terms.has(ket) and not state.expansion.terms.has(ket))
+        and found.missing.has(ket) == (state.expansion.terms.has(ket) and not given.terms.has(ket))
+    }
+  }
+
+  expected = state.expansion
+  shared = expected.terms.keys().filter(ket => given.terms.has(ket))
+  matching = shared.filter(ket => has_same_sign(expected, given, ket))
+  reversed = shared.filter(ket => not has_same_sign(expected, given, ket))
+  is_mixed = not matching.is_empty() and not reversed.is_empty()
+
+  prove every ket: Ket {
+    agrees_at(expected, given, ket, 1)
+      == (matching.has(ket) and has_same_size(expected, given, ket))
+  } by {
+    by_size_and_sign(expected, given, ket)
+  }
+
+  prove every ket: Ket {
+    agrees_at(expected, given, ket, -1)
+      == (reversed.has(ket) and has_same_size(expected, given, ket))
+  } by {
+    by_size_and_sign(expected, given, ket)
+  }
+
+  spec is_right = agrees(expected, given, 1) or agrees(expected, given, -1)
+  prove if is_right {
+    every ket in shared { has_same_size(expected, given, ket) }
+  }
+
+  prove if not reversed.is_empty() {
+    expected.terms.has(reversed[0]) and not agrees_at(expected, given, reversed[0], 1)
+  }
+
+  prove if not matching.is_empty() {
+    expected.terms.has(matching[0]) and not agrees_at(expected, given, matching[0], -1)
+  }
+
+  prove if agrees(expected, given, 1) { reversed.is_empty() }
+  prove if agrees(expected, given, -1) { matching.is_empty() }
+
+  mistakes = Mistakes {
+    forbidden: given.kets_not_in(expected),
+    missing: expected.kets_not_in(given),
+    scaling: find_scaling(expected, given, shared),
+    signs: if is_mixed { MixedSigns { matching, reversed } } else { none },
+  }
+
+  // A state is never zero, so it's never its own negative.
+  prove expected.terms.size > 0
+  prove expected.terms.has(expected.terms.keys()[0])
+  prove every ket in mistakes.forbidden { given.terms.has(ket) and not expected.terms.has(ket) }
+  prove every ket in mistakes.missing { expected.terms.has(ket) and not given.terms.has(ket) }
+  prove if is_right { mistakes.forbidden.is_empty() }
+  prove if is_right { mistakes.missing.is_empty() }
+  prove if is_right { mistakes.is_empty() }
+
+  if not mistakes.is_empty() { return :rejected(mistakes) }
+  if reversed.is_empty() { :correct } else { :correct_but_for_sign }
+}
+
+fn has_same_sign(expected: Expansion, given: Expansion, ket: Ket) -> Bool {
+  given.coefficient(ket).is_negative() == expected.coefficient(ket).is_negative()
+}
+
+fn has_same_size(expected: Expansion, given: Expansion, ket: Ket) -> Bool {
+  given.coefficient(ket).square() == expected.coefficient(ket).square()
+}
+
+// Compares the sizes of the coefficients of the kets that both expansions have.
+fn find_scaling(expected: Expansion, given: Expansion, shared: [Ket]) -> Scaling? {
+  spec has_right_sizes = every ket in shared { has_same_size(expected, given, ket) }
+  claim if has_right_sizes { result is none }
+  claim if given.kets_not_in(expected).is_empty()
+      and expected.kets_not_in(given).is_empty()
+      and result is none {
+    has_right_sizes
+  }
+
+  wrong = shared.filter(ket => not has_same_size(expected, given, ket))
+  if wrong.is_empty() { return none }
+
+  ratios = shared.map(ket => given.coefficient(ket).over(expected.coefficient(ket)).abs())
+  if ratios.any(ratio => ratio != ratios[0]) { return :uneven(wrong) }
+
+  // A student who had the wrong terms, and normalized those correctly, has made only one mistake.
+  has_wrong_terms =
+    not given.kets_not_in(expected).is_empty() or not expected.kets_not_in(given).is_empty()
+  if has_wrong_terms and given.sum_of_squares() == Rational.from_int(1) { return none }
+
+  :overall(ratios[0])
+}
+
+proof fn by_size_and_sign(expected: Expansion, given: Expansion, ket: Ket) {
+  spec is_shared = expected.terms.has(ket) and given.terms.has(ket)
+  claim agrees_at(expected, given, ket, 1)
+    == (is_shared and has_same_size(expected, given, ket) and has_same_sign(expected, given, ket))
+  claim agrees_at(expected, given, ket, -1)
+    == (is_shared
+      and has_same_size(expected, given, ket)
+      and not has_same_sign(expected, given, ket))
+
+  if expected.terms.get(ket) is some(right) and given.terms.get(ket) is some(written) {
+    right.signed_square.numerator.magnitude.equals_by_value(
+      written.signed_square.numerator.magnitude
+    )
+  }
+}

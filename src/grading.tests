@@ -1,0 +1,74 @@
+import ./answer
+import ./ladder
+import ./samples { signed_root }
+
+fn kets(names: [Str]) -> List<Ket> { names.map(name => samples.ket(name)) }
+
+fn rejection(
+  take forbidden: List<Ket> = [],
+  take missing: List<Ket> = [],
+  take scaling: Scaling? = none,
+  take signs: MixedSigns? = none,
+) -> Verdict {
+  :rejected(Mistakes { forbidden, missing, scaling, signs })
+}
+
+// The right answer is (|1,-1> + 2|0,0> + |-1,1>) / √6.
+fn graded(text: Str) -> Verdict {
+  grade(ladder.state_of(samples.label("1 1 2 0")), answer.parse(text))
+}
+
+test "of all the ways to reverse signs, only none and all are accepted" {
+  for label in samples.all_labels(each(0..5), each(0..5)) {
+    state = ladder.state_of(label)
+    all_kets = state.expansion.terms.keys()
+    for pattern in 0..(1 << all_kets.size) {
+      var given = Expansion(), signs = MixedSigns { matching: [], reversed: [] }
+      for at, ket in all_kets {
+        right = state.expansion.coefficient(ket)
+        is_reversed = ((pattern >> at) & 1) == 1
+        given.set(ket, if is_reversed { right.negated() } else { right })
+        if is_reversed { signs.reversed.push(ket) } else { signs.matching.push(ket) }
+      }
+
+      expect grade(state, given) == match (signs.matching.size, signs.reversed.size) {
+        (_, 0) => Verdict.correct
+        (0, _) => Verdict.correct_but_for_sign
+        else => rejection(signs: signs)
+      }
+    }
+  }
+}
+
+test "a multiple of the state is only scaled wrongly" (numerator: i16, denominator: u16) {
+  state = ladder.state_of(samples.label(each("1 1/2 3/2 3/2", "2 1 1 0")))
+  factor = signed_root(numerator, denominator + 1)
+  if factor.is_zero() or factor.abs() == Root.one() { return }
+
+  expect grade(state, state.expansion.times(factor)) == rejection(scaling: :overall(factor.abs()))
+}
+
+test "a normalized answer can have the wrong proportions" {
+  expect graded("(2|1,-1> + |0,0> + |-1,1>) / √6")
+    == rejection(scaling: :uneven(kets(["1 -1", "0 0"])))
+}
+
+test "a wrong term isn't also called wrong scaling" {
+  expect graded("(|1,-1> + 2|0,0> + |-1,1> + |1,1>) / √{each(6, 7)}")
+    == rejection(forbidden: kets(["1 1"]))
+  expect graded("-(|1,-1> + 2|0,0>) / √{each(5, 6)}") == rejection(missing: kets(["-1 1"]))
+}
+
+test "an answer of zero lacks every term" {
+  expect graded("0|0,0>") == rejection(missing: kets(["1 -1", "0 0", "-1 1"]))
+}
+
+test "one mistake doesn't hide another" {
+  expect graded("|1,-1> - 2|0,0> + |2,-2>")
+    == rejection(
+      forbidden: kets(["2 -2"]),
+      missing: kets(["-1 1"]),
+      scaling: :overall(signed_root(6)),
+      signs: MixedSigns { matching: kets(["1 -1"]), reversed: kets(["0 0"]) },
+    )
+}
