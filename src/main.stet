@@ -1,9 +1,11 @@
-// The command line. It exits with 2 for a request that it can't carry out.
+// The command line. It exits with 1 if an answer isn't accepted, and with 2 for a request that it
+// can't carry out.
 import cli
 import io
 import system
 import ./coupling { Label, Spins }
 import ./derivation
+import ./feedback
 import ./half { Half }
 import ./ladder
 import ./measurement
@@ -16,6 +18,8 @@ type Command =
   | derive(j1: Half, j2: Half, j: Half, m: Half)
   // print just the state and its probabilities
   | measure(j1: Half, j2: Half, j: Half, m: Half)
+  // check one answer, such as '(|1,0> - |0,1>)/sqrt(2)'
+  | check(j1: Half, j2: Half, j: Half, m: Half, answer: cli.AnyText)
 
 Command is cli.Cli
 
@@ -44,11 +48,19 @@ fn print_measurement(label: Label) {
   Console.print("{state.format()}\n\n{measurement.format(state)}")
 }
 
+fn check_answer(label: Label, written: Str) -> u8 {
+  state = ladder.state_of(label)
+  review = feedback.review(state, written)
+  Console.print("{state.format()}\nAnswer: {review.text}")
+  if review.outcome is :accepted { 0 } else { 1 }
+}
+
 fn run(command: Command) -> u8 {
   match command {
     :states(j1, j2) => print_states(Spins(j1, j2))
     :derive(j1, j2, j, m) => print_derivation(Label(Spins(j1, j2), j, m))
     :measure(j1, j2, j, m) => print_measurement(Label(Spins(j1, j2), j, m))
+    :check(j1, j2, j, m, written) => return check_answer(Label(Spins(j1, j2), j, m), written.text())
   }
 
   0

@@ -92,3 +92,20 @@ test "derive skips the working that does nothing" with scenarios {
     expect working.contains("collect like terms:\n    |J=1/2, M=-1/2⟩ = |-1/2,0⟩\n\nMeasuring")
   })
 }
+
+test "check takes an answer that starts with a minus" with scenarios {
+  expected = """
+    |J=1, M=1⟩ = |1/2,1/2⟩
+    Answer: accepted (every sign is reversed, which is the same state)
+    """
+  with_tool(() => {
+    expect run_command("check 1/2 1/2 1 1 '-|1/2,1/2>'") == printed(expected)
+  })
+}
+
+test "check exits with 1 unless the answer is accepted" with scenarios {
+  with_tool(() => {
+    expect run_command("check 1 1 1 1 '(|1,0> + |0,1>)/sqrt(2)'").exit_code == 1
+    expect run_command("check 1 1 1 1 unsure").exit_code == 1
+  })
+}

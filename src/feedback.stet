@@ -1,0 +1,80 @@
+// Turns an answer, as the student wrote it, into what the student is told.
+import ./answer
+import ./coupling { Ket, Label }
+import ./expansion { Expansion }
+import ./grading { Mistakes, MixedSigns, Scaling }
+import ./half { Half }
+import ./state { State }
+
+pub type Outcome = accepted | rejected | unreadable
+
+// The text is a one-line verdict, and then any details, which are indented.
+pub data Feedback { outcome: Outcome, text: Text }
+
+fn Feedback.new(outcome: Outcome, comment: Str, details: [Text] = []) -> Feedback {
+  var text = "{outcome.name}{comment}"
+  for detail in details { text.add("\n  {detail}") }
+  Feedback { outcome, text }
+}
+
+pub fn review(state: State, written: Str) -> Feedback {
+  given = answer.parse(written) catch e {
+    return Feedback(:unreadable, " at character {e.column} of the answer: {e.message}")
+  }
+
+  match grading.grade(state, given) {
+    :correct => Feedback(:accepted, "")
+    :correct_but_for_sign =>
+      Feedback(:accepted, " (every sign is reversed, which is the same state)")
+    :rejected(mistakes) => Feedback(:rejected, "", explain(state, given, mistakes))
+  }
+}
+
+fn explain(state: State, given: Expansion, mistakes: Mistakes) -> List<Text> {
+  var lines: List<Text> = ["Read as: {given.format()}"]
+  for ket in mistakes.forbidden {
+    lines.push("Forbidden term: {ket}, because {why_forbidden(state.label, ket)}.")
+  }
+
+  for ket in mistakes.missing { lines.push("Missing term: {ket}.") }
+  if mistakes.scaling is some(scaling) { lines.append(explain_scaling(state, given, scaling)) }
+  if mistakes.signs is some(signs) { lines.push(explain_signs(signs)) }
+  lines
+}
+
+fn why_forbidden(label: Label, ket: Ket) -> Text {
+  exclusion = label.exclusion(ket) else return "its coefficient cancels to zero in this state"
+  match exclusion {
+    :no_such_first => "a spin of {label.spins.first} has no m1 = {ket.first}"
+    :no_such_second => "a spin of {label.spins.second} has no m2 = {ket.second}"
+    :wrong_sum => {
+      sum = Half { twice: ket.first.twice + ket.second.twice }
+      "m1 + m2 = {sum}, but M = {label.projection}"
+    }
+  }
+}
+
+fn explain_scaling(state: State, given: Expansion, scaling: Scaling) -> List<Text> {
+  match scaling {
+    :overall(factor) => [
+      "Wrong scaling: the coefficients are {factor.format()} times the size they should be.",
+      "  Their squares add to {given.sum_of_squares()}, and not to 1.",
+    ]
+    :uneven(kets) => {
+      var lines: List<Text> = ["Wrong scaling: the terms are out of proportion."]
+      for ket in kets {
+        (size, right_size) = (given.coefficient(ket).abs(), state.expansion.coefficient(ket).abs())
+        lines.push("  {ket} should have size {right_size.format()}, and not {size.format()}.")
+      }
+
+      lines
+    }
+  }
+}
+
+fn explain_signs(signs: MixedSigns) -> Text {
+  (reversed, matching) = (list_kets(signs.reversed), list_kets(signs.matching))
+  "Wrong relative signs: the sign is reversed on {reversed}, but not on {matching}."
+}
+
+fn list_kets(kets: [Ket]) -> Text { kets.map(ket => "{ket}").join(" and ") }
