@@ -1,0 +1,89 @@
+// Reads an instructor's sheet of problems and students' answers:
+//
+//   # A comment.
+//   spins 1/2 1/2
+//   state 0 0
+//   Ada: (|1/2,-1/2> - |-1/2,1/2>) / sqrt(2)
+import printf
+import ./coupling { Label, Refusal, Spins }
+import ./half { Half }
+
+pub data Problem { label: Label, submissions: List<Submission> = [] }
+
+// The answer stays as text, so that one student's typing can't stop the others from being graded.
+pub data Submission { student: Text, answer: Text }
+
+pub data BadLine { number: Int, reason: Text }
+
+data Malformed { reason: Text }
+
+// `current` is the problem that answers are being added to.
+type Reader { finished: List<Problem> = [], spins: Spins? = none, current: Problem? = none }
+
+pub fn parse(text: Str) -> List<Problem> {
+  var reader = Reader {}
+  for index, line in text.trim_prefix("\u{feff}").lines() {
+    reader.read_line(line.trim()) catch e {
+      reason = match e {
+        Refusal(refusal) => refusal.reason()
+        Malformed(malformed) => malformed.reason
+      }
+
+      fail BadLine { number: index + 1, reason }
+    }
+  }
+
+  reader.finish_problem()
+  reader.finished
+}
+
+fn Reader.read_line(edit self, line: Str) {
+  if line.is_empty() or line.starts_with("#") { return }
+
+  // If "State: 1 0" were taken for a student, the answers below it would get the wrong problem.
+  heading = line.lower_ascii().replace(":", " ")
+  words = heading.words().list()
+  match words {
+    ["spins", ..] => {
+      (first, second) = parse_pair(words[1..], "spins J1 J2")
+      @finish_problem()
+      @spins = Spins(first, second)
+    }
+    ["state", ..] => {
+      (total, projection) = parse_pair(words[1..], "state J M")
+      spins = @spins else fail Malformed { reason: "a state needs a `spins` line above it" }
+      @finish_problem()
+      @current = Problem { label: Label(spins, total, projection) }
+    }
+    else => @read_submission(line)
+  }
+}
+
+fn Reader.read_submission(edit self, line: Str) {
+  (name, some(answer)) = line.cut(':')
+    else fail Malformed { reason: "expected `spins J1 J2`, `state J M` or `NAME: ANSWER`" }
+
+  if name.is_empty() {
+    fail Malformed { reason: "an answer needs a student's name" }
+  }
+
+  edit problem = @current else fail Malformed {
+    reason: "an answer needs a `spins` line and then a `state` line above it",
+  }
+
+  student = printf.replace_control_chars(name.trim())
+  problem.submissions.push(Submission { student, answer: answer.trim() })
+}
+
+fn Reader.finish_problem(edit self) {
+  if @current.take() is some(problem) { @finished.push(problem) }
+}
+
+fn parse_pair(words: [Str], usage: Str) -> (Half, Half) {
+  [first, second] = words else fail Malformed { reason: "expected `{usage}`" }
+  (parse_number(first), parse_number(second))
+}
+
+fn parse_number(word: Str) -> Half {
+  half.parse(word) else fail Malformed { reason: "{word} {half.requirement}" }
+}

@@ -1,0 +1,55 @@
+import ./samples
+
+fn problem(numbers: Str, answers: [(Str, Str)]) -> Problem {
+  submissions = answers.map(((student, answer)) => Submission { student, answer })
+  Problem { label: samples.label(numbers), submissions }
+}
+
+test "each answer belongs to the spins and the state above it" {
+  text = """
+    # Week 7: adding spins
+    spins 1 1/2
+    state 3/2 1/2
+      Ada Lovelace : |1,0>
+      Émilie:
+
+    State: 1/2 -1/2
+    Statesman: see: my notes
+    spins 1 1
+    state 0 0
+    """
+  expect parse(text) == [
+    problem("1 1/2 3/2 1/2", [("Ada Lovelace", "|1,0>"), ("Émilie", "")]),
+    problem("1 1/2 1/2 -1/2", [("Statesman", "see: my notes")]),
+    problem("1 1 0 0", []),
+  ]
+}
+
+test "a sheet that was saved on Windows is read" {
+  expect parse("\u{feff}spins 0 0\r\nstate 0 0\r\nAda: x\r\n")
+    == [problem("0 0 0 0", [("Ada", "x")])]
+}
+
+test "a name can't control the instructor's terminal" {
+  expect parse("spins 0 0\nstate 0 0\n\x1b[2J: x") == [problem("0 0 0 0", [("\u{fffd}[2J", "x")])]
+}
+
+fn complaint(text: Str) -> Text {
+  _ = parse(text) catch e { return "{e.number}: {e.reason}" }
+  "none"
+}
+
+test "an instructor's mistake is reported with its line" {
+  expect complaint("spins 1 1\n\nstate 3 0")
+    == "3: J = 3 is impossible: it can't exceed j1 + j2 = 2"
+  expect complaint("spins 1 1/3") == "1: 1/3 {half.requirement}"
+  expect complaint("spins 1 1 1") == "1: expected `spins J1 J2`"
+  expect complaint("state 1 1") == "1: a state needs a `spins` line above it"
+  expect complaint("Ada |1,0>") == "1: expected `spins J1 J2`, `state J M` or `NAME: ANSWER`"
+  expect complaint(" :") == "1: an answer needs a student's name"
+}
+
+test "new spins don't inherit the last state" {
+  expect complaint("spins 1 1\nstate 1 0\nspins 2 1\nAda: x")
+    == "4: an answer needs a `spins` line and then a `state` line above it"
+}
