@@ -3,12 +3,13 @@
 import cli
 import io
 import system
-import ./coupling { Label, Spins }
+import ./coupling { Label, Refusal, Spins }
 import ./derivation
-import ./feedback
+import ./feedback { Outcome }
 import ./half { Half }
 import ./ladder
 import ./measurement
+import ./sheet { Problem }
 
 // Adds two quantum spins exactly. Write each number like 1, 3/2 or -0.5.
 type Command =
@@ -20,6 +21,8 @@ type Command =
   | measure(j1: Half, j2: Half, j: Half, m: Half)
   // check one answer, such as '(|1,0> - |0,1>)/sqrt(2)'
   | check(j1: Half, j2: Half, j: Half, m: Half, answer: cli.AnyText)
+  // check a file of `spins J1 J2`, `state J M` and `NAME: ANSWER` lines
+  | grade(sheet: cli.FileOrDash)
 
 Command is cli.Cli
 
@@ -55,12 +58,43 @@ fn check_answer(label: Label, written: Str) -> u8 {
   if review.outcome is :accepted { 0 } else { 1 }
 }
 
+fn read_sheet(path: Path?) -> List<Problem> {
+  input = io.reader_or_stdin(path)
+
+  // A byte that isn't UTF-8 makes just the answer that it's in unreadable.
+  sheet.parse(input.read_all().utf8_lossy())
+}
+
+fn grade_problems(problems: [Problem]) -> u8 {
+  if problems.all(problem => problem.submissions.is_empty()) {
+    return refuse("the sheet has no answers")
+  }
+
+  var outcomes = List<Outcome>()
+  for problem in problems {
+    state = ladder.state_of(problem.label)
+    Console.print("For {state.label.spins}, {state.format()}")
+    for submission in problem.submissions {
+      review = feedback.review(state, submission.answer)
+      Console.print("{submission.student}: {review.text}")
+      outcomes.push(review.outcome)
+    }
+
+    Console.print("")
+  }
+
+  totals = Outcome.all.map(kind => "{outcomes.count(outcome => outcome == kind)} {kind.name}")
+  Console.print(totals.join(", "))
+  if outcomes.all(outcome => outcome is :accepted) { 0 } else { 1 }
+}
+
 fn run(command: Command) -> u8 {
   match command {
     :states(j1, j2) => print_states(Spins(j1, j2))
     :derive(j1, j2, j, m) => print_derivation(Label(Spins(j1, j2), j, m))
     :measure(j1, j2, j, m) => print_measurement(Label(Spins(j1, j2), j, m))
     :check(j1, j2, j, m, written) => return check_answer(Label(Spins(j1, j2), j, m), written.text())
+    :grade(file) => return grade_problems(read_sheet(file.path()))
   }
 
   0
@@ -70,5 +104,11 @@ fn refuse(reason: Str) -> u8 { io.report(2, "spins: {system.unquoted_line(reason
 
 fn main() -> u8 {
   command = cli.read<Command>("spins") catch e { return cli.report(e) }
-  run(command) catch refusal { refuse(refusal.reason()) }
+  run(command) catch e {
+    match e {
+      Refusal(refusal) => refuse(refusal.reason())
+      sheet.BadLine(line) => refuse("line {line.number}: {line.reason}")
+      io.Error(reason) => refuse("{reason}")
+    }
+  }
 }

@@ -109,3 +109,49 @@ test "check exits with 1 unless the answer is accepted" with scenarios {
     expect run_command("check 1 1 1 1 unsure").exit_code == 1
   })
 }
+
+test "grade goes on past an unreadable answer, and counts the outcomes" with scenarios {
+  input = """
+    spins 1/2 1/2
+    state 0 0
+    Ada: no idea
+    Ben: (|1/2,-1/2> + |-1/2,1/2>) / sqrt(2)
+    state 1 -1
+    Ada: |-1/2,-1/2>
+    Ben: -|-1/2,-1/2>
+    """
+  expected = """
+    For j1 = 1/2 and j2 = 1/2, |J=0, M=0⟩ = √(1/2) |1/2,-1/2⟩ - √(1/2) |-1/2,1/2⟩
+    Ada: unreadable at character 1 of the answer: expected a number, a square root or a ket
+    Ben: rejected
+      Read as: √(1/2) |1/2,-1/2⟩ + √(1/2) |-1/2,1/2⟩
+      Wrong relative signs: the sign is reversed on |-1/2,1/2⟩, but not on |1/2,-1/2⟩.
+
+    For j1 = 1/2 and j2 = 1/2, |J=1, M=-1⟩ = |-1/2,-1/2⟩
+    Ada: accepted
+    Ben: accepted (every sign is reversed, which is the same state)
+
+    2 accepted, 1 rejected, 1 unreadable
+    """
+  with_tool(() => {
+    expect run_command("grade -", input: input)
+      == CommandResult { ..printed(expected), exit_code: 1 }
+  })
+}
+
+test "grade reads a file, even with a byte that isn't UTF-8" with scenarios {
+  with_tool(() => {
+    scenarios.write_file("class", concat(["spins 0 0\nstate 0 0\nZo", [0xeb], ": |0,0>"]))
+    result = run_command("grade class")
+    expect result.exit_code == 0 and result.stdout.contains("Zo\u{fffd}: accepted\n")
+  })
+}
+
+test "a bad sheet is refused before anyone is graded" with scenarios {
+  with_tool(() => {
+    expect run_command("grade -", input: "spins 0 0\nstate 0 0\nAda: |0,0>\nstate 0 1")
+      == refused("line 4: M = 1 is impossible: |M| can't exceed J = 0")
+    expect run_command("grade -", input: "") == refused("the sheet has no answers")
+    expect run_command("grade absent") == refused("\"absent\": no such file or folder")
+  })
+}
