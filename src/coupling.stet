@@ -68,13 +68,8 @@ pub fn Spins.new(first: Half, second: Half) -> Spins {
   Spins { first, second }
 }
 
-fn Spins.highest_total(self) -> Half { Half { twice: @first.twice + @second.twice } }
-fn Spins.lowest_total(self) -> Half { Half { twice: (@first.twice - @second.twice).abs() } }
-
-// Returns every possible J, starting with the highest.
-pub fn Spins.totals(self) -> List<Half> {
-  List.filled_by(min(@first.twice, @second.twice) + 1, steps => @highest_total().plus(-steps))
-}
+pub fn Spins.highest_total(self) -> Half { Half { twice: @first.twice + @second.twice } }
+pub fn Spins.lowest_total(self) -> Half { Half { twice: (@first.twice - @second.twice).abs() } }
 
 pub fn Label.new(spins: Spins, total: Half, projection: Half) -> Label {
   claim succeeds == (can_add_to(spins, total) and is_projection_of(total, projection))

@@ -28,8 +28,10 @@ Command is cli.Cli
 
 fn print_states(spins: Spins) {
   Console.print("The combined states of {spins}, in terms of |m1,m2⟩:")
-  for total in spins.totals() {
+  (lowest, highest) = (spins.lowest_total(), spins.highest_total())
+  for steps in 0..=(highest.twice - lowest.twice) / 2 {
     Console.print("")
+    total = highest.plus(-steps)
     bottom = Label(spins, total, total.negated())
     _ = ladder.derive(bottom, step => Console.print(step.state.format()))
   }
