@@ -1,0 +1,24 @@
+#!/bin/sh
+# Runs the built program, $PROGRAM, at far more than the size of a real class.
+set -eu
+
+# Hands in each of the 420 printed states of two spins as it is, negated, and doubled.
+"$PROGRAM" states 10 19/2 > states
+{
+  echo 'spins 10 19/2'
+  sed -n 's/^|J=\([^,]*\), M=\([^ ]*\)⟩ = /\1 \2 /p' states | while read -r j m sum; do
+    printf 'state %s %s\nAda: %s\nBen: -(%s)\nCy: 2(%s)\n' "$j" "$m" "$sum" "$sum" "$sum"
+  done
+} > sheet
+
+status=0
+"$PROGRAM" grade sheet > grades || status=$?
+test "$status" = 1
+test "$(tail -n 1 grades)" = '840 accepted, 420 rejected, 0 unreadable'
+test "$(grep -c '^Ben: accepted (every sign is reversed' grades)" = 420
+test "$(grep -c 'Wrong scaling: the coefficients are 2 times' grades)" = 420
+
+# A hundred lowerings lose nothing, though the fractions are far too large for a machine word.
+"$PROGRAM" derive 100 100 100 0 > derivation
+grep -q '^Step 101: lower to M = 0$' derivation
+test "$(tail -n 1 derivation)" = 'The probabilities add to exactly 1.'
