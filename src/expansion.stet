@@ -15,6 +15,8 @@ pub fn Expansion.new() -> Expansion { Expansion { terms: Map() } }
 pub fn Expansion.coefficient(self, ket: Ket) -> Root { @terms.get(ket) else Root.zero() }
 
 pub fn Expansion.kets_not_in(self, other: Expansion) -> List<Ket> {
+  claim result.is_empty() == every ket, _ in @terms { other.terms.has(ket) }
+
   @terms.keys().filter(ket => not other.terms.has(ket))
 }
 

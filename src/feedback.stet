@@ -2,7 +2,7 @@
 import ./answer
 import ./coupling { Ket, Label }
 import ./expansion { Expansion }
-import ./grading { Mistakes, MixedSigns, Scaling }
+import ./grading { Mistakes, Scaling, Signs }
 import ./half { Half }
 import ./state { State }
 
@@ -72,7 +72,7 @@ fn explain_scaling(state: State, given: Expansion, scaling: Scaling) -> List<Tex
   }
 }
 
-fn explain_signs(signs: MixedSigns) -> Text {
+fn explain_signs(signs: Signs) -> Text {
   (reversed, matching) = (list_kets(signs.reversed), list_kets(signs.matching))
   "Wrong relative signs: the sign is reversed on {reversed}, but not on {matching}."
 }

@@ -12,14 +12,14 @@ pub data Mistakes {
   forbidden: List<Ket>,  // in the answer, but not in the state
   missing: List<Ket>,    // in the state, but not in the answer
   scaling: Scaling?,
-  signs: MixedSigns?,
+  signs: Signs?,  // only if some match and some are reversed
 }
 
 pub type Scaling =
   | overall(factor: Root)    // Every size is this many times what it should be.
   | uneven(kets: List<Ket>)  // These sizes are wrong, and no one factor would put them right.
 
-pub data MixedSigns { matching: List<Ket>, reversed: List<Ket> }
+pub data Signs { matching: List<Ket>, reversed: List<Ket> }
 
 fn Mistakes.is_empty(self) -> Bool {
   @forbidden.is_empty() and @missing.is_empty() and @scaling is none and @signs is none
@@ -65,58 +65,56 @@ pub fn grade(state: State, given: Expansion) -> Verdict {
 
   expected = state.expansion
   shared = expected.terms.keys().filter(ket => given.terms.has(ket))
-  matching = shared.filter(ket => has_same_sign(expected, given, ket))
-  reversed = shared.filter(ket => not has_same_sign(expected, given, ket))
-  is_mixed = not matching.is_empty() and not reversed.is_empty()
-
-  prove every ket: Ket {
-    agrees_at(expected, given, ket, 1)
-      == (matching.has(ket) and has_same_size(expected, given, ket))
-  } by {
-    by_size_and_sign(expected, given, ket)
-  }
-
-  prove every ket: Ket {
-    agrees_at(expected, given, ket, -1)
-      == (reversed.has(ket) and has_same_size(expected, given, ket))
-  } by {
-    by_size_and_sign(expected, given, ket)
-  }
-
-  spec is_right = agrees(expected, given, 1) or agrees(expected, given, -1)
-  prove if is_right {
-    every ket in shared { has_same_size(expected, given, ket) }
-  }
-
-  prove if not reversed.is_empty() {
-    expected.terms.has(reversed[0]) and not agrees_at(expected, given, reversed[0], 1)
-  }
-
-  prove if not matching.is_empty() {
-    expected.terms.has(matching[0]) and not agrees_at(expected, given, matching[0], -1)
-  }
-
-  prove if agrees(expected, given, 1) { reversed.is_empty() }
-  prove if agrees(expected, given, -1) { matching.is_empty() }
-
+  signs = compare_signs(expected, given, shared)
+  is_mixed = not signs.matching.is_empty() and not signs.reversed.is_empty()
   mistakes = Mistakes {
     forbidden: given.kets_not_in(expected),
     missing: expected.kets_not_in(given),
     scaling: find_scaling(expected, given, shared),
-    signs: if is_mixed { MixedSigns { matching, reversed } } else { none },
+    signs: if is_mixed { signs } else { none },
   }
 
   // A state is never zero, so it's never its own negative.
   prove expected.terms.size > 0
   prove expected.terms.has(expected.terms.keys()[0])
-  prove every ket in mistakes.forbidden { given.terms.has(ket) and not expected.terms.has(ket) }
-  prove every ket in mistakes.missing { expected.terms.has(ket) and not given.terms.has(ket) }
-  prove if is_right { mistakes.forbidden.is_empty() }
-  prove if is_right { mistakes.missing.is_empty() }
-  prove if is_right { mistakes.is_empty() }
+
+  // A right answer has none of the mistakes.
+  spec is_right = agrees(expected, given, 1) or agrees(expected, given, -1)
+  prove if is_right {
+    every ket in shared { has_same_size(expected, given, ket) }
+  }
+
+  prove if is_right {
+    mistakes.forbidden.is_empty() and mistakes.missing.is_empty()
+  }
 
   if not mistakes.is_empty() { return :rejected(mistakes) }
-  if reversed.is_empty() { :correct } else { :correct_but_for_sign }
+  if signs.reversed.is_empty() { :correct } else { :correct_but_for_sign }
+}
+
+fn compare_signs(expected: Expansion, given: Expansion, shared: [Ket]) -> Signs {
+  proved require every ket: Ket {
+    shared.has(ket) == (expected.terms.has(ket) and given.terms.has(ket))
+  }
+
+  // Two coefficients are equal, or opposite, just when their sizes and signs say so.
+  claim every ket: Ket {
+    agrees_at(expected, given, ket, 1)
+        == (result.matching.has(ket) and has_same_size(expected, given, ket))
+      and agrees_at(expected, given, ket, -1)
+        == (result.reversed.has(ket) and has_same_size(expected, given, ket))
+  } by {
+    by_size_and_sign(expected, given, ket)
+  }
+
+  claim every ket in result.reversed { shared.has(ket) and not result.matching.has(ket) }
+  claim every ket in result.matching { shared.has(ket) and not result.reversed.has(ket) }
+  claim every ket in shared { result.matching.has(ket) or result.reversed.has(ket) }
+
+  Signs {
+    matching: shared.filter(ket => has_same_sign(expected, given, ket)),
+    reversed: shared.filter(ket => not has_same_sign(expected, given, ket)),
+  }
 }
 
 fn has_same_sign(expected: Expansion, given: Expansion, ket: Ket) -> Bool {

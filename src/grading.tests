@@ -8,7 +8,7 @@ fn rejection(
   take forbidden: List<Ket> = [],
   take missing: List<Ket> = [],
   take scaling: Scaling? = none,
-  take signs: MixedSigns? = none,
+  take signs: Signs? = none,
 ) -> Verdict {
   :rejected(Mistakes { forbidden, missing, scaling, signs })
 }
@@ -23,7 +23,7 @@ test "of all the ways to reverse signs, only none and all are accepted" {
     state = ladder.state_of(label)
     all_kets = state.expansion.terms.keys()
     for pattern in 0..(1 << all_kets.size) {
-      var given = Expansion(), signs = MixedSigns { matching: [], reversed: [] }
+      var given = Expansion(), signs = Signs { matching: [], reversed: [] }
       for at, ket in all_kets {
         right = state.expansion.coefficient(ket)
         is_reversed = ((pattern >> at) & 1) == 1
@@ -69,6 +69,6 @@ test "one mistake doesn't hide another" {
       forbidden: kets(["2 -2"]),
       missing: kets(["-1 1"]),
       scaling: :overall(signed_root(6)),
-      signs: MixedSigns { matching: kets(["1 -1"]), reversed: kets(["0 0"]) },
+      signs: Signs { matching: kets(["1 -1"]), reversed: kets(["0 0"]) },
     )
 }
