@@ -6,6 +6,9 @@
 - **How is the top of each ladder found?** Lowering never changes J, so it can't reach |J, M=J⟩.
   That state is solved from J₊|J, J⟩ = 0. Some books use orthogonality to every higher J, which
   gives the same state by a longer road.
+- **Must the fractions stay inside Go?** SPEC.md has math/big "holding" them. It does every sum,
+  product, quotient and root of a derivation, but each result is copied back, so that it can be
+  checked and compared by proved code.
 
 ## Rules that must always hold
 1. The squared coefficients of every derived state add to exactly one.
@@ -14,3 +17,19 @@
 4. An answer with only some signs reversed is rejected, and is told that its relative signs are wrong.
 5. A rejected answer is always told why, and is never blamed for a mistake that it didn't make.
 6. An impossible combination of spins is refused with a true reason. A possible one isn't refused.
+
+## Other rules
+- A decimal is taken exactly as it's written, so 0.707 for √(1/2) is rejected as wrong scaling.
+- Coefficients are real. An answer with a phase such as `i` is unreadable.
+- An answer that could mean two things, such as `1/2√3` or `1 1/2`, is unreadable, and isn't guessed at.
+- An answer that's nested 200 levels deep or more is unreadable.
+- A repeated ket is collected, from left to right. If its coefficients don't add to a single root,
+  the answer is unreadable. A term whose coefficient is zero is ignored.
+- A ket that obeys the selection rules, but whose true coefficient is zero, is a forbidden term.
+- An answer with forbidden or missing terms isn't also blamed for its overall scale, if its own
+  squares add to one.
+- An unreadable answer is counted apart from the rejected ones, and the rest are still graded.
+- Any other bad line refuses the whole sheet before anyone is graded. So does having no answers.
+- In a sheet, a line whose first word is `spins` or `state`, in any case and with or without a
+  colon, is never taken for a student's.
+- The probabilities are for measuring m1 and m2. Outcomes that can't happen aren't listed.
