@@ -77,6 +77,7 @@ pub fn grade(state: State, given: Expansion) -> Verdict {
   // A state is never zero, so it's never its own negative.
   prove expected.terms.size > 0
   prove expected.terms.has(expected.terms.keys()[0])
+  prove if mistakes.missing.is_empty() { shared.has(expected.terms.keys()[0]) }
 
   // A right answer has none of the mistakes.
   spec is_right = agrees(expected, given, 1) or agrees(expected, given, -1)
@@ -87,6 +88,10 @@ pub fn grade(state: State, given: Expansion) -> Verdict {
   prove if is_right {
     mistakes.forbidden.is_empty() and mistakes.missing.is_empty()
   }
+
+  prove if agrees(expected, given, 1) { signs.reversed.is_empty() }
+  prove if agrees(expected, given, -1) { signs.matching.is_empty() }
+  prove if is_right { mistakes.is_empty() }
 
   if not mistakes.is_empty() { return :rejected(mistakes) }
   if signs.reversed.is_empty() { :correct } else { :correct_but_for_sign }
