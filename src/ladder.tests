@@ -72,9 +72,11 @@ fn expect_racah(label: Label) {
 }
 
 test "every state of spins up to 4 matches Racah's formula" {
+  set_time_limit(120s)
   for label in samples.all_labels(each(0..9), each(0..9)) { expect_racah(label) }
 }
 
 test "states whose fractions don't fit an Int match Racah's formula" {
+  set_time_limit(120s)
   expect_racah(samples.label(each("40 61/2 71/2 -3/2", "50 50 100 0", "35 35 37 0")))
 }
