@@ -62,6 +62,15 @@ pub fn Spins.new(first: Half, second: Half) -> Spins {
   claim succeeds == (first.twice >= 0 and 0 <= second.twice <= 2_000_000_000 - first.twice)
   claim if succeeds { result.first == first and result.second == second }
 
+  // The reason that's given is true, and is about the spins.
+  claim if fails Refusal(refusal) {
+    match refusal {
+      :negative_spin(spin) => spin.twice < 0 and (spin == first or spin == second)
+      :too_large => first.twice + second.twice > 2_000_000_000
+      else => false
+    }
+  }
+
   if first.twice < 0 { fail Refusal.negative_spin(first) }
   if second.twice < 0 { fail Refusal.negative_spin(second) }
   if first.twice + second.twice > 2 * half.max_size { fail Refusal.too_large }
@@ -77,17 +86,31 @@ pub fn Label.new(spins: Spins, total: Half, projection: Half) -> Label {
     result.spins == spins and result.total == total and result.projection == projection
   }
 
-  // The reason that's given is true.
+  // The rule that's blamed is broken, and the numbers that are quoted are the right ones.
   spec sum = spins.first.twice + spins.second.twice
   spec difference = (spins.first.twice - spins.second.twice).abs()
-  claim if fails Refusal.total_too_high(_, _) { total.twice > sum }
-  claim if fails Refusal.total_too_low(_, _) { total.twice < difference }
-  claim if fails Refusal.total_out_of_step(_, _) { (sum - total.twice) % 2 != 0 }
-  claim if fails Refusal.projection_too_large(_, _) {
-    not (-total.twice <= projection.twice <= total.twice)
+  claim if fails Refusal.total_too_high(quoted, limit) {
+    quoted == total and limit.twice == sum and total.twice > sum
   }
 
-  claim if fails Refusal.projection_out_of_step(_, _) { (total.twice - projection.twice) % 2 != 0 }
+  claim if fails Refusal.total_too_low(quoted, limit) {
+    quoted == total and limit.twice == difference and total.twice < difference
+  }
+
+  claim if fails Refusal.total_out_of_step(quoted, limit) {
+    quoted == total and limit.twice == sum and (sum - total.twice) % 2 != 0
+  }
+
+  claim if fails Refusal.projection_too_large(quoted, limit) {
+    quoted == projection and limit == total and projection.twice.abs() > total.twice
+  }
+
+  claim if fails Refusal.projection_out_of_step(quoted, limit) {
+    quoted == projection and limit == total and (total.twice - projection.twice) % 2 != 0
+  }
+
+  // The spins are known to be good, so they're never blamed.
+  claim not fails Refusal.negative_spin(_) and not fails Refusal.too_large
 
   (lowest, highest) = (spins.lowest_total(), spins.highest_total())
   if total.twice > highest.twice { fail Refusal.total_too_high(total, highest) }
@@ -120,6 +143,11 @@ pub spec fn Label.allows(self, ket: Ket) -> Bool {
 
 pub fn Label.exclusion(self, ket: Ket) -> Exclusion? {
   claim (result is none) == @allows(ket)
+
+  // The rule that's named is one that the ket breaks.
+  claim if result == :no_such_first { not is_projection_of(@spins.first, ket.first) }
+  claim if result == :no_such_second { not is_projection_of(@spins.second, ket.second) }
+  claim if result == :wrong_sum { ket.first.twice + ket.second.twice != @projection.twice }
 
   if not has_projection(@spins.first, ket.first) { return :no_such_first }
   if not has_projection(@spins.second, ket.second) { return :no_such_second }

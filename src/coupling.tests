@@ -18,6 +18,39 @@ test "each impossible combination has its own reason" {
     == "M = -1/2 is impossible: it must differ from J = 1 by a whole number"
 }
 
+// Writes a doubled number, without the program's own printing.
+fn halved(twice: Int) -> Text {
+  if twice % 2 == 0 { "{twice / 2}" } else { "{twice}/2" }
+}
+
+// Returns every reason that's true of j1, j2, J and M, which are given doubled.
+fn true_reasons(j1: Int, j2: Int, j: Int, m: Int) -> List<Text> {
+  (bad_j, bad_m) = ("J = {halved(j)} is impossible:", "M = {halved(m)} is impossible:")
+  (sum, difference) = ("j1 + j2 = {halved(j1 + j2)}", "|j1 - j2| = {halved((j1 - j2).abs())}")
+  rules = [
+    (j1 < 0, "a spin of {halved(j1)} is impossible: a spin can't be negative"),
+    (j2 < 0, "a spin of {halved(j2)} is impossible: a spin can't be negative"),
+    (j > j1 + j2, "{bad_j} it can't exceed {sum}"),
+    (j < (j1 - j2).abs(), "{bad_j} it can't be less than {difference}"),
+    ((j1 + j2 - j) % 2 != 0, "{bad_j} it must differ from {sum} by a whole number"),
+    (m.abs() > j, "{bad_m} |M| can't exceed J = {halved(j)}"),
+    ((j - m) % 2 != 0, "{bad_m} it must differ from J = {halved(j)} by a whole number"),
+  ]
+
+  rules.filter(rule => rule.0).map(rule => rule.1)
+}
+
+test "the sentence that refuses a small combination is true, numbers and all" {
+  (j1, j2) = (each(-2..=4), each(-2..=4))
+  for j in -2..=10 {
+    for m in -11..=11 {
+      said = refusal("{j1}/2 {j2}/2 {j}/2 {m}/2")
+      reasons = true_reasons(j1, j2, j, m)
+      expect if reasons.is_empty() { said == "allowed" } else { reasons.has(said) }
+    }
+  }
+}
+
 test "the smallest and the largest spins are allowed" {
   expect refusal(each("0 0 0 0", "1000000000 0 1000000000 -1000000000")) == "allowed"
   expect refusal("1000000000 1/2 0 0")
