@@ -26,11 +26,12 @@ fn Mistakes.is_empty(self) -> Bool {
 }
 
 // Whether both have the ket, and its coefficient in `given` is `sign` times the one in `expected`.
+// The fractions are cross-multiplied, so they needn't be in lowest terms.
 spec fn agrees_at(expected: Expansion, given: Expansion, ket: Ket, sign: Int) -> Bool {
   expected.terms.get(ket) is some(right)
     and given.terms.get(ket) is some(written)
-    and written.signed_square.numerator.value() == sign * right.signed_square.numerator.value()
-    and written.signed_square.denominator == right.signed_square.denominator
+    and written.signed_square.numerator.value() * right.signed_square.denominator.value()
+      == sign * right.signed_square.numerator.value() * written.signed_square.denominator.value()
 }
 
 spec fn agrees(expected: Expansion, given: Expansion, sign: Int) -> Bool {
@@ -127,7 +128,7 @@ fn has_same_sign(expected: Expansion, given: Expansion, ket: Ket) -> Bool {
 }
 
 fn has_same_size(expected: Expansion, given: Expansion, ket: Ket) -> Bool {
-  given.coefficient(ket).square() == expected.coefficient(ket).square()
+  given.coefficient(ket).square().has_same_value(expected.coefficient(ket).square())
 }
 
 // Compares the sizes of the coefficients of the kets that both expansions have.
@@ -144,12 +145,14 @@ fn find_scaling(expected: Expansion, given: Expansion, shared: [Ket]) -> Scaling
   if wrong.is_empty() { return none }
 
   ratios = shared.map(ket => given.coefficient(ket).over(expected.coefficient(ket)).abs())
-  if ratios.any(ratio => ratio != ratios[0]) { return :uneven(wrong) }
+  if ratios.any(ratio => not ratio.square().has_same_value(ratios[0].square())) {
+    return :uneven(wrong)
+  }
 
   // A student who had the wrong terms, and normalized those correctly, has made only one mistake.
   has_wrong_terms =
     not given.kets_not_in(expected).is_empty() or not expected.kets_not_in(given).is_empty()
-  if has_wrong_terms and given.sum_of_squares() == Rational.from_int(1) { return none }
+  if has_wrong_terms and given.sum_of_squares().has_same_value(Rational.from_int(1)) { return none }
 
   :overall(ratios[0])
 }
@@ -162,10 +165,4 @@ proof fn by_size_and_sign(expected: Expansion, given: Expansion, ket: Ket) {
     == (is_shared
       and has_same_size(expected, given, ket)
       and not has_same_sign(expected, given, ket))
-
-  if expected.terms.get(ket) is some(right) and given.terms.get(ket) is some(written) {
-    right.signed_square.numerator.magnitude.equals_by_value(
-      written.signed_square.numerator.magnitude
-    )
-  }
 }

@@ -1,3 +1,4 @@
+import big { Nat }
 import ./answer
 import ./ladder
 import ./samples { signed_root }
@@ -38,6 +39,36 @@ test "of all the ways to reverse signs, only none and all are accepted" {
       }
     }
   }
+}
+
+// Multiplies the numerator and the denominator of each square by a different number.
+fn unreduced(sum: Expansion) -> Expansion {
+  var same = Expansion(), multiplier: u64 = 2
+  for ket, coefficient in sum.terms {
+    square = coefficient.signed_square
+    signed_square = Rational {
+      numerator: square.numerator.mul_int(Int(multiplier)),
+      denominator: square.denominator.mul(Nat.from_u64(multiplier)),
+    }
+
+    same.set(ket, Root { signed_square })
+    multiplier += 1
+  }
+
+  same
+}
+
+test "a grade doesn't depend on fractions being in lowest terms" {
+  text = each(
+    "(|1,-1> + 2|0,0> + |-1,1>) / √6",
+    "-(|1,-1> + 2|0,0> + |-1,1>) / √6",
+    "(|1,-1> - 2|0,0> + |-1,1>) / √6",
+    "|1,-1> + 2|0,0> + |-1,1>",
+    "(2|1,-1> + |0,0> + |-1,1>) / √6",
+    "(|1,-1> + 2|0,0>) / √5",
+  )
+  state = ladder.state_of(samples.label("1 1 2 0"))
+  expect grade(state, unreduced(answer.parse(text))) == graded(text)
 }
 
 test "a multiple of the state is only scaled wrongly" (numerator: i16, denominator: u16) {

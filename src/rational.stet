@@ -1,7 +1,8 @@
 // Exact fractions of any size. The arithmetic is done by Go's math/big, in rational.go.
 import big { Integer, Nat }
 
-// math/big keeps every fraction in lowest terms, so `==` compares values.
+// math/big returns every fraction in lowest terms, but no proof can rely on that. So what decides a
+// grade compares fractions with `has_same_value`, and not with `==`.
 pub data Rational { numerator: Integer, denominator: Nat } where not denominator.is_zero()
 
 pub port MathBig {
@@ -33,6 +34,15 @@ pub fn Rational.sign(self) -> Int { @numerator.sign() }
 pub fn Rational.negated(self) -> Rational { Rational { ..self, numerator: @numerator.neg() } }
 pub fn Rational.abs(self) -> Rational { Rational { ..self, numerator: @numerator.abs() } }
 pub fn Rational.is_whole(self) -> Bool { @denominator.to_u64() == 1 }
+
+pub fn Rational.has_same_value(self, other: Rational) -> Bool {
+  claim result
+    == (@numerator.value() * other.denominator.value()
+      == other.numerator.value() * @denominator.value())
+
+  left = @numerator.mul(other.denominator.to_integer())
+  left.compare(other.numerator.mul(@denominator.to_integer())) == 0
+}
 
 pub Rational is Shown {
   fn text(self) -> Text {

@@ -15,6 +15,15 @@ test "arithmetic follows the school rules" (a: i16, b: Divisor, c: i16, d: Divis
   if c != 0 { expect MathBig.divide(x, y) == fraction(a * d, b * c) }
 }
 
+// Printing and `exact_sqrt` rely on this.
+test "every result is in lowest terms" (a: i16, b: Divisor, c: Divisor, d: Divisor) {
+  (x, y) = (fraction(a, b), fraction(c, d))
+  root = MathBig.exact_sqrt(MathBig.multiply(x, x)) else panic("a square has a root")
+  for found in [MathBig.add(x, y), MathBig.multiply(x, y), MathBig.divide(x, y), root] {
+    expect found.numerator.magnitude.gcd(found.denominator) == Nat.from_u64(1)
+  }
+}
+
 test "only a square has an exact root" {
   expect MathBig.exact_sqrt(fraction(8, 18)) == fraction(2, 3)
   expect MathBig.exact_sqrt(fraction(0)) == fraction(0)
