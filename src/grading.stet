@@ -28,6 +28,8 @@ fn Mistakes.is_empty(self) -> Bool {
 // Whether both have the ket, and its coefficient in `given` is `sign` times the one in `expected`.
 // The fractions are cross-multiplied, so they needn't be in lowest terms.
 spec fn agrees_at(expected: Expansion, given: Expansion, ket: Ket, sign: Int) -> Bool {
+  opaque
+
   expected.terms.get(ket) is some(right)
     and given.terms.get(ket) is some(written)
     and written.signed_square.numerator.value() * right.signed_square.denominator.value()
@@ -37,6 +39,34 @@ spec fn agrees_at(expected: Expansion, given: Expansion, ket: Ket, sign: Int) ->
 spec fn agrees(expected: Expansion, given: Expansion, sign: Int) -> Bool {
   every ket: Ket {
     if expected.terms.has(ket) or given.terms.has(ket) { agrees_at(expected, given, ket, sign) }
+  }
+}
+
+spec fn is_shared(expected: Expansion, given: Expansion, ket: Ket) -> Bool {
+  expected.terms.has(ket) and given.terms.has(ket)
+}
+
+// This is 1 if the ket has the same sign in both, -1 if it's reversed, and 0 if either lacks it.
+spec fn relative_sign(expected: Expansion, given: Expansion, ket: Ket) -> Int {
+  right = expected.terms.get(ket) else return 0
+  written = given.terms.get(ket) else return 0
+  is_alike =
+    (right.signed_square.numerator.value() > 0) == (written.signed_square.numerator.value() > 0)
+  if is_alike { 1 } else { -1 }
+}
+
+// Signs are blamed just when some match and some are reversed, and each ket is in the right list.
+spec fn is_true_of_signs(expected: Expansion, given: Expansion, blame: Signs?) -> Bool {
+  opaque
+
+  signs = blame else return every kept: Ket, flipped: Ket {
+    not (relative_sign(expected, given, kept) == 1
+      and relative_sign(expected, given, flipped) == -1)
+  }
+
+  not signs.matching.is_empty() and not signs.reversed.is_empty() and every ket: Ket {
+    signs.matching.has(ket) == (relative_sign(expected, given, ket) == 1)
+      and signs.reversed.has(ket) == (relative_sign(expected, given, ket) == -1)
   }
 }
 
@@ -64,15 +94,17 @@ pub fn grade(state: State, given: Expansion) -> Verdict {
     }
   }
 
+  // What's said of the signs is true.
+  claim if result is :rejected(found) { is_true_of_signs(state.expansion, given, found.signs) }
+
   expected = state.expansion
   shared = expected.terms.keys().filter(ket => given.terms.has(ket))
   signs = compare_signs(expected, given, shared)
-  is_mixed = not signs.matching.is_empty() and not signs.reversed.is_empty()
   mistakes = Mistakes {
     forbidden: given.kets_not_in(expected),
     missing: expected.kets_not_in(given),
     scaling: find_scaling(expected, given, shared),
-    signs: if is_mixed { signs } else { none },
+    signs: signs.if_mixed(),
   }
 
   // A state is never zero, so it's never its own negative.
@@ -117,10 +149,16 @@ fn compare_signs(expected: Expansion, given: Expansion, shared: [Ket]) -> Signs 
   claim every ket in result.matching { shared.has(ket) and not result.reversed.has(ket) }
   claim every ket in shared { result.matching.has(ket) or result.reversed.has(ket) }
 
+  claim is_true_of_signs(expected, given, result.if_mixed())
+
   Signs {
     matching: shared.filter(ket => has_same_sign(expected, given, ket)),
     reversed: shared.filter(ket => not has_same_sign(expected, given, ket)),
   }
+}
+
+fn Signs.if_mixed(self) -> Signs? {
+  if @matching.is_empty() or @reversed.is_empty() { none } else { self }
 }
 
 fn has_same_sign(expected: Expansion, given: Expansion, ket: Ket) -> Bool {
@@ -158,11 +196,12 @@ fn find_scaling(expected: Expansion, given: Expansion, shared: [Ket]) -> Scaling
 }
 
 proof fn by_size_and_sign(expected: Expansion, given: Expansion, ket: Ket) {
-  spec is_shared = expected.terms.has(ket) and given.terms.has(ket)
   claim agrees_at(expected, given, ket, 1)
-    == (is_shared and has_same_size(expected, given, ket) and has_same_sign(expected, given, ket))
+    == (is_shared(expected, given, ket)
+      and has_same_size(expected, given, ket)
+      and has_same_sign(expected, given, ket))
   claim agrees_at(expected, given, ket, -1)
-    == (is_shared
+    == (is_shared(expected, given, ket)
       and has_same_size(expected, given, ket)
       and not has_same_sign(expected, given, ket))
 }
