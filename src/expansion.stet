@@ -46,6 +46,10 @@ pub fn Expansion.times(self, factor: Root) -> Expansion {
 
 pub fn Expansion.over(self, divisor: Root) -> Expansion { @times(Root.one().over(divisor)) }
 
+pub fn Expansion.squares(self) -> List<Rational> {
+  @terms.values().map(coefficient => coefficient.square())
+}
+
 pub fn Expansion.sum_of_squares(self) -> Rational {
   var sum = Rational.from_int(0)
   for _, coefficient in @terms { sum = MathBig.add(sum, coefficient.square()) }

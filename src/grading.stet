@@ -1,7 +1,8 @@
 // Compares a student's expansion with the derived state, and says what's wrong with it.
+import big { Nat }
 import ./coupling { Ket }
 import ./expansion { Expansion }
-import ./rational { Rational }
+import ./rational { MathBig, Rational }
 import ./root { Root }
 import ./state { State }
 
@@ -70,6 +71,72 @@ spec fn is_true_of_signs(expected: Expansion, given: Expansion, blame: Signs?) -
   }
 }
 
+// The ratio of two squared coefficients.
+spec data Ratio { above: Int, below: Int }
+
+spec fn Ratio.equals(self, other: Ratio) -> Bool {
+  opaque
+
+  @above * other.below == other.above * @below
+}
+
+spec fn ratio_of(fraction: Rational) -> Ratio {
+  Ratio { above: fraction.numerator.value(), below: fraction.denominator.value() }
+}
+
+// How many times as large a shared ket's square is in `given` as in `expected`.
+spec fn size_ratio(expected: Expansion, given: Expansion, ket: Ket) -> Ratio {
+  opaque
+
+  right = expected.terms.get(ket) else return Ratio { above: 0, below: 1 }
+  written = given.terms.get(ket) else return Ratio { above: 0, below: 1 }
+  Ratio {
+    above: written.signed_square.numerator.value().abs() * right.signed_square.denominator.value(),
+    below: right.signed_square.numerator.value().abs() * written.signed_square.denominator.value(),
+  }
+}
+
+spec fn is_wrong_size(expected: Expansion, given: Expansion, ket: Ket) -> Bool {
+  ratio = size_ratio(expected, given, ket)
+  is_shared(expected, given, ket) and ratio.above != ratio.below
+}
+
+spec fn is_scaled_by(expected: Expansion, given: Expansion, ratio: Ratio) -> Bool {
+  every ket: Ket {
+    if is_shared(expected, given, ket) { size_ratio(expected, given, ket).equals(ratio) }
+  }
+}
+
+spec fn is_out_of_proportion(expected: Expansion, given: Expansion) -> Bool {
+  any one: Ket, other: Ket {
+    is_shared(expected, given, one)
+      and is_shared(expected, given, other)
+      and not size_ratio(expected, given, one).equals(size_ratio(expected, given, other))
+  }
+}
+
+// An answer with the wrong terms may be scaled by any one factor that makes its squares add to one.
+spec fn is_scale_excused(expected: Expansion, given: Expansion) -> Bool {
+  (any ket: Ket { expected.terms.has(ket) != given.terms.has(ket) })
+    and (any ket: Ket {
+      is_scaled_by(expected, given, size_ratio(expected, given, ket))
+    })
+    and any common: Nat { rational.add_to_one(given.squares(), common.value()) }
+}
+
+spec fn is_true_of_scaling(expected: Expansion, given: Expansion, blame: Scaling?) -> Bool {
+  opaque
+
+  has_wrong_size = any ket: Ket { is_wrong_size(expected, given, ket) }
+  match blame {
+    none => not has_wrong_size or is_scale_excused(expected, given)
+    some(:overall(factor)) =>
+      has_wrong_size and is_scaled_by(expected, given, ratio_of(factor.signed_square))
+    some(:uneven(kets)) => is_out_of_proportion(expected, given)
+      and every ket: Ket { kets.has(ket) == is_wrong_size(expected, given, ket) }
+  }
+}
+
 pub fn grade(state: State, given: Expansion) -> Verdict {
   // The state is accepted, and so is its negative, and nothing else is.
   claim (result is :correct) == agrees(state.expansion, given, 1)
@@ -94,8 +161,9 @@ pub fn grade(state: State, given: Expansion) -> Verdict {
     }
   }
 
-  // What's said of the signs is true.
+  // What's said of the signs and of the scaling is true.
   claim if result is :rejected(found) { is_true_of_signs(state.expansion, given, found.signs) }
+  claim if result is :rejected(found) { is_true_of_scaling(state.expansion, given, found.scaling) }
 
   expected = state.expansion
   shared = expected.terms.keys().filter(ket => given.terms.has(ket))
@@ -166,11 +234,17 @@ fn has_same_sign(expected: Expansion, given: Expansion, ket: Ket) -> Bool {
 }
 
 fn has_same_size(expected: Expansion, given: Expansion, ket: Ket) -> Bool {
+  claim if is_shared(expected, given, ket) { result == not is_wrong_size(expected, given, ket) }
+
   given.coefficient(ket).square().has_same_value(expected.coefficient(ket).square())
 }
 
 // Compares the sizes of the coefficients of the kets that both expansions have.
 fn find_scaling(expected: Expansion, given: Expansion, shared: [Ket]) -> Scaling? {
+  proved require every ket: Ket { shared.has(ket) == is_shared(expected, given, ket) }
+
+  claim is_true_of_scaling(expected, given, result)
+
   spec has_right_sizes = every ket in shared { has_same_size(expected, given, ket) }
   claim if has_right_sizes { result is none }
   claim if given.kets_not_in(expected).is_empty()
@@ -182,17 +256,56 @@ fn find_scaling(expected: Expansion, given: Expansion, shared: [Ket]) -> Scaling
   wrong = shared.filter(ket => not has_same_size(expected, given, ket))
   if wrong.is_empty() { return none }
 
-  ratios = shared.map(ket => given.coefficient(ket).over(expected.coefficient(ket)).abs())
-  if ratios.any(ratio => not ratio.square().has_same_value(ratios[0].square())) {
+  ratio = squared_ratio(expected, given, wrong[0])
+  if shared.any(ket => not squared_ratio(expected, given, ket).has_same_value(ratio)) {
     return :uneven(wrong)
   }
+
+  prove is_scaled_by(expected, given, size_ratio(expected, given, wrong[0]))
 
   // A student who had the wrong terms, and normalized those correctly, has made only one mistake.
   has_wrong_terms =
     not given.kets_not_in(expected).is_empty() or not expected.kets_not_in(given).is_empty()
-  if has_wrong_terms and given.sum_of_squares().has_same_value(Rational.from_int(1)) { return none }
+  if has_wrong_terms and is_normalized(given) { return none }
 
-  :overall(ratios[0])
+  factor = Root { signed_square: ratio.reduced() }
+  prove every ket in shared {
+    size_ratio(expected, given, ket).equals(ratio_of(factor.signed_square))
+  } by {
+    equal_ratios_chain(
+      size_ratio(expected, given, ket),
+      ratio_of(ratio),
+      ratio_of(factor.signed_square),
+    )
+  }
+
+  :overall(factor)
+}
+
+// This doesn't call Go, so that the result is proved. It isn't in lowest terms.
+fn squared_ratio(expected: Expansion, given: Expansion, ket: Ket) -> Rational {
+  require expected.terms.has(ket) and given.terms.has(ket)
+  claim ratio_of(result) == size_ratio(expected, given, ket)
+
+  (right, written) = (expected.coefficient(ket).square(), given.coefficient(ket).square())
+  Rational {
+    numerator: written.numerator.mul(right.denominator.to_integer()),
+    denominator: right.numerator.magnitude.mul(written.denominator),
+  }
+}
+
+fn is_normalized(sum: Expansion) -> Bool {
+  claim if result {
+    any common: Nat { rational.add_to_one(sum.squares(), common.value()) }
+  }
+
+  squares = sum.squares()
+  rational.is_sum_one(squares, MathBig.common_denominator(squares))
+}
+
+proof fn equal_ratios_chain(first: Ratio, middle: Ratio, last: Ratio) {
+  require middle.below > 0, first.equals(middle), last.equals(middle)
+  claim first.equals(last)
 }
 
 proof fn by_size_and_sign(expected: Expansion, given: Expansion, ket: Ket) {

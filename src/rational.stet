@@ -44,6 +44,16 @@ pub fn Rational.has_same_value(self, other: Rational) -> Bool {
   left.compare(other.numerator.mul(@denominator.to_integer())) == 0
 }
 
+// Go reduces the fraction, and its answer is checked.
+pub fn Rational.reduced(self) -> Rational {
+  claim result.numerator.value() * @denominator.value()
+    == @numerator.value() * result.denominator.value()
+
+  lowest = MathBig.multiply(self, Rational.from_int(1))
+  if not lowest.has_same_value(self) { panic("reducing a fraction doesn't change its value") }
+  lowest
+}
+
 pub Rational is Shown {
   fn text(self) -> Text {
     if @is_whole() { "{@numerator}" } else { "{@numerator}/{@denominator}" }

@@ -3,7 +3,7 @@
 import big { Nat }
 import ./coupling { Label }
 import ./expansion { Expansion }
-import ./rational { MathBig, Rational }
+import ./rational { MathBig }
 
 pub type State {
   pub readonly label: Label,
@@ -11,14 +11,10 @@ pub type State {
   common_denominator: Nat,  // of the squared coefficients
 }
   // The squared coefficients add to exactly one.
-  claim rational.add_to_one(squares(@expansion), @common_denominator.value())
+  claim rational.add_to_one(@expansion.squares(), @common_denominator.value())
 
   // No term breaks a selection rule.
   claim every ket, _ in @expansion.terms { @label.allows(ket) }
-
-fn squares(sum: Expansion) -> List<Rational> {
-  sum.terms.values().map(coefficient => coefficient.square())
-}
 
 // Returns none if the sum isn't normalized, or has a ket that the label rules out.
 pub fn State.checked(label: Label, take sum: Expansion) -> State? {
@@ -26,7 +22,7 @@ pub fn State.checked(label: Label, take sum: Expansion) -> State? {
 
   if sum.terms.any((ket, _) => label.exclusion(ket) is not none) { return none }
 
-  probabilities = squares(sum)
+  probabilities = sum.squares()
   common_denominator = MathBig.common_denominator(probabilities)
   if not rational.is_sum_one(probabilities, common_denominator) { return none }
 
