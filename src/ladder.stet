@@ -115,5 +115,5 @@ fn raising_factor(spin: Half, projection: Half) -> Root {
 }
 
 fn checked_state(label: Label, take sum: Expansion) -> State {
-  State.checked(label, sum) else panic("a derived state is normalized, and has no forbidden term")
+  State.checked(label, sum) else panic("a derived state is the one that its label names")
 }

@@ -69,7 +69,7 @@ pub spec fn add_to_one(fractions: [Rational], common: Int) -> Bool {
 
 spec fn Rational.fits_over(self, common: Int) -> Bool { common % @denominator.value() == 0 }
 
-spec fn Rational.numerator_over(self, common: Int) -> Int {
+pub spec fn Rational.numerator_over(self, common: Int) -> Int {
   @numerator.value() * (common / @denominator.value())
 }
 

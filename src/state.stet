@@ -1,9 +1,11 @@
 // A combined state, written in terms of its parts. Nothing can be proved about the Go that works
 // out the coefficients, so they're checked here, and the claims say that no State skips the check.
 import big { Nat }
-import ./coupling { Label }
+import ./coupling { Ket, Label }
 import ./expansion { Expansion }
+import ./half { Half }
 import ./rational { MathBig }
+import ./total_spin
 
 pub type State {
   pub readonly label: Label,
@@ -16,7 +18,31 @@ pub type State {
   // No term breaks a selection rule.
   claim every ket, _ in @expansion.terms { @label.allows(ket) }
 
-// Returns none if the sum isn't normalized, or has a ket that the label rules out.
+  // The total spin is J.
+  claim total_spin.is_eigenstate(@label, @expansion, @common_denominator.value())
+
+  // The overall sign is Condon and Shortley's, so the term with the highest m1 is positive.
+  claim every ket: Ket {
+    if is_highest(@label, ket) {
+      @expansion.terms.get(ket) is some(leading) and leading.signed_square.numerator.value() > 0
+    }
+  }
+
+// Whether the ket is allowed, and its m1 can't go any higher, or its m2 any lower.
+spec fn is_highest(label: Label, ket: Ket) -> Bool {
+  label.allows(ket)
+    and (ket.first.twice == label.spins.first.twice
+      or ket.second.twice == -label.spins.second.twice)
+}
+
+fn highest_ket(label: Label) -> Ket {
+  claim every ket: Ket { is_highest(label, ket) == (ket == result) }
+
+  first = min(label.spins.first.twice, label.projection.twice + label.spins.second.twice)
+  Ket { first: Half { twice: first }, second: Half { twice: label.projection.twice - first } }
+}
+
+// Returns none unless the sum is the state that the label names.
 pub fn State.checked(label: Label, take sum: Expansion) -> State? {
   claim if result is some(state) { state.label == label and identical(state.expansion, old sum) }
 
@@ -25,6 +51,10 @@ pub fn State.checked(label: Label, take sum: Expansion) -> State? {
   probabilities = sum.squares()
   common_denominator = MathBig.common_denominator(probabilities)
   if not rational.is_sum_one(probabilities, common_denominator) { return none }
+  if not total_spin.has_total_spin(label, sum, common_denominator) { return none }
+
+  leading = try sum.terms.get(highest_ket(label))
+  if leading.is_negative() { return none }
 
   State { label, expansion: sum, common_denominator }
 }
