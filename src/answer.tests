@@ -1,4 +1,6 @@
+import random
 import ./samples { signed_root, sum_of }
+import ./written { Surd }
 
 test "the usual ways to write the singlet all mean the same" {
   text = each(
@@ -41,6 +43,42 @@ test "a mistake is reported with its column" {
   expect problem(each("√(-1)", "√√2", "√|0,0>"))
     == "1: what's under a root must be a fraction that isn't negative"
   expect problem(each("(", "√").repeat(100_000)) == "201: this is nested too deeply"
+}
+
+test "nesting is limited to 199 levels" {
+  expect problem("(".repeat(199) + "|0,0>" + ")".repeat(199)) == "none"
+  expect problem("(".repeat(200) + "|0,0>" + ")".repeat(200)) == "201: this is nested too deeply"
+}
+
+fn is_equal(found: Root, meant: Surd) -> Bool {
+  numerator = meant.numerator.mul(meant.numerator.abs()).mul_int(meant.radicand)
+  denominator = meant.denominator.mul(meant.denominator.abs())
+  square = found.signed_square
+  square.numerator.mul(denominator) == numerator.mul(square.denominator.to_integer())
+}
+
+// Returns what's wrong with how the answer is read, or none if it's read as it was meant.
+fn misreading(text: Str, meaning: List<Surd>?) -> Text? {
+  found = parse(text) catch e {
+    is_expected = meaning is none and e.message.ends_with("don't add to a single root")
+    return if is_expected { none } else { "{text} is refused: {e.message}" }
+  }
+
+  values = meaning else return "{text} should be refused"
+  kets = written.kets.map(names => samples.ket(names[0]))
+  is_right = found.terms.all((ket, _) => kets.has(ket))
+    and [0, 1, 2].all(at => is_equal(found.coefficient(kets[at]), values[at]))
+  if is_right { none } else { "{text} is read as {found.format()}" }
+}
+
+test "an answer means what school algebra says" (seed: u64) {
+  var rng = random.new(seed)
+  for depth in 1..=5 {
+    for _ in 0..4 {
+      answer = written.any_answer(edit rng, depth)
+      expect misreading(answer.text, answer.values) is none
+    }
+  }
 }
 
 test "what's printed reads back" (terms: List<(Ket, Int, u16)>) {
