@@ -9,7 +9,9 @@ import ./state { State }
 pub type Outcome = accepted | rejected | unreadable
 
 // The text is a one-line verdict, and then any details, which are indented.
-pub data Feedback { outcome: Outcome, text: Text }
+pub type Feedback { pub readonly outcome: Outcome, pub readonly text: Text }
+  // What the student reads is what's counted.
+  claim @text.starts_with(@outcome.name)
 
 fn Feedback.new(outcome: Outcome, comment: Str, details: [Text] = []) -> Feedback {
   var text = "{outcome.name}{comment}"
@@ -18,6 +20,14 @@ fn Feedback.new(outcome: Outcome, comment: Str, details: [Text] = []) -> Feedbac
 }
 
 pub fn review(state: State, written: Str) -> Feedback {
+  claim (result.outcome is :unreadable) == answer.parse failed _
+  claim result.outcome is :unreadable or answer.parse returned _
+  claim before answer.parse(text) { text == written }
+  claim every answer.parse(_) returned given {
+    (result.outcome is :accepted)
+      == (grading.agrees(state.expansion, given, 1) or grading.agrees(state.expansion, given, -1))
+  }
+
   given = answer.parse(written) catch e {
     return Feedback(:unreadable, " at character {e.column} of the answer: {e.message}")
   }

@@ -37,7 +37,8 @@ spec fn agrees_at(expected: Expansion, given: Expansion, ket: Ket, sign: Int) ->
       == sign * right.signed_square.numerator.value() * written.signed_square.denominator.value()
 }
 
-spec fn agrees(expected: Expansion, given: Expansion, sign: Int) -> Bool {
+// Whether `given` is `sign` times `expected`.
+pub spec fn agrees(expected: Expansion, given: Expansion, sign: Int) -> Bool {
   every ket: Ket {
     if expected.terms.has(ket) or given.terms.has(ket) { agrees_at(expected, given, ket, sign) }
   }

@@ -40,6 +40,8 @@ pub fn derive<E>(target: Label, visit: fn(Step) fails E) -> State {
 }
 
 pub fn state_of(label: Label) -> State {
+  claim result.label == label
+
   derive(label, _ => {})
 }
 

@@ -54,6 +54,16 @@ fn print_measurement(label: Label) {
 }
 
 fn check_answer(label: Label, written: Str) -> u8 {
+  claim any feedback.review(state, text) returned review {
+    state.label == label
+      and text == written
+      and result == if review.outcome is :accepted { 0 } else { 1 }
+  }
+
+  claim last feedback.review returned review
+    and last Console.print(printed) returned _
+    and printed.ends_with("\nAnswer: {review.text}")
+
   state = ladder.state_of(label)
   review = feedback.review(state, written)
   Console.print("{state.format()}\nAnswer: {review.text}")
@@ -67,16 +77,52 @@ fn read_sheet(path: Path?) -> List<Problem> {
   sheet.parse(input.read_all().utf8_lossy())
 }
 
+spec fn is_all_accepted() -> Bool {
+  every feedback.review returned review { review.outcome is :accepted }
+}
+
 fn grade_problems(problems: [Problem]) -> u8 {
+  // There are as many reviews as answers, and each is against its own problem's state.
+  claim feedback.review.calls.size == problems.sum(problem => problem.submissions.size)
+  claim before feedback.review(state, text) {
+    any problem in problems {
+      problem.label == state.label
+        and any submission in problem.submissions { submission.answer == text }
+    }
+  }
+
+  // The totals are of just those reviews, and are the last thing that's printed.
+  claim before totals(outcomes) {
+    outcomes.size == feedback.review.calls.size and every at, call in feedback.review.calls {
+      call.result is some(review) and review.outcome == outcomes[at]
+    }
+  }
+
+  claim if result != 2 {
+    last totals returned line and last Console.print(printed) returned _ and printed == line
+  }
+
+  claim (result == 2) == problems.all(problem => problem.submissions.is_empty())
+  claim if result != 2 {
+    result == if is_all_accepted() { 0 } else { 1 }
+  }
+
   if problems.all(problem => problem.submissions.is_empty()) {
     return refuse("the sheet has no answers")
   }
 
   var outcomes = List<Outcome>()
-  for problem in problems {
+  for done, problem in problems {
+    invariant feedback.review.calls.size == problems[..done].sum(past => past.submissions.size)
+    invariant is_all_accepted() == outcomes.all(outcome => outcome is :accepted)
+
     state = ladder.state_of(problem.label)
     Console.print("For {state.label.spins}, {state.format()}")
-    for submission in problem.submissions {
+    for at, submission in problem.submissions {
+      invariant feedback.review.calls.size
+        == problems[..done].sum(past => past.submissions.size) + at
+      invariant is_all_accepted() == outcomes.all(outcome => outcome is :accepted)
+
       review = feedback.review(state, submission.answer)
       Console.print("{submission.student}: {review.text}")
       outcomes.push(review.outcome)
@@ -85,9 +131,17 @@ fn grade_problems(problems: [Problem]) -> u8 {
     Console.print("")
   }
 
-  totals = Outcome.all.map(kind => "{outcomes.count(outcome => outcome == kind)} {kind.name}")
-  Console.print(totals.join(", "))
+  Console.print(totals(outcomes))
   if outcomes.all(outcome => outcome is :accepted) { 0 } else { 1 }
+}
+
+fn totals(outcomes: [Outcome]) -> Text {
+  spec accepted = outcomes.count_of(:accepted)
+  spec rejected = outcomes.count_of(:rejected)
+  spec unreadable = outcomes.count_of(:unreadable)
+  claim result == "{accepted} accepted, {rejected} rejected, {unreadable} unreadable"
+
+  Outcome.all.map(kind => "{outcomes.count(outcome => outcome == kind)} {kind.name}").join(", ")
 }
 
 fn run(command: Command) -> u8 {
