@@ -52,3 +52,92 @@ test "an answer that can't be read isn't called wrong" {
   expect reviewed("|1,-1>/0") == Feedback { outcome: :unreadable, text }
   expect reviewed("\n|1,1>/0") == Feedback { outcome: :unreadable, text }
 }
+
+// What follows is a plain model of the feedback on |J=2, M=0⟩ of two spins of 1, which is
+// (|1,-1⟩ + 2|0,0⟩ + |-1,1⟩) / √6. It uses only Ints.
+const names = ["|1,-1⟩", "|0,0⟩", "|-1,1⟩", "|1,1⟩"]
+const right_numerators = [1, 2, 1, 0]
+
+fn fraction_text(above: Int, below: Int) -> Text {
+  shared = above.gcd(below)
+  if below == shared { "{above / shared}" } else { "{above / shared}/{below / shared}" }
+}
+
+fn root_text(above: Int, below: Int) -> Text {
+  root = (above * below).isqrt()
+  if root * root == above * below { return fraction_text(root, below) }
+
+  square = fraction_text(above, below)
+  if square.contains("/") { "√({square})" } else { "√{square}" }
+}
+
+// The answer's coefficients are the numerators over √divisor.
+fn scaling_lines(numerators: [Int], divisor: Int) -> List<Text> {
+  squares = numerators.map(numerator => numerator.pow(2))
+  right = right_numerators.map(numerator => numerator.pow(2))
+  shared = [0, 1, 2].filter(at => squares[at] != 0)
+  wrong = shared.filter(at => 6 * squares[at] != divisor * right[at])
+  first = wrong.first() else return []
+
+  if shared.any(at => squares[at] * right[first] != squares[first] * right[at]) {
+    return ["Wrong scaling: the terms are out of proportion."] + wrong.map(at => {
+      (size, right_size) = (root_text(squares[at], divisor), root_text(right[at], 6))
+      "  {names[at]} should have size {right_size}, and not {size}."
+    })
+  }
+
+  if squares.sum() == divisor { return [] }
+
+  factor = root_text(6 * squares[first], divisor * right[first])
+  [
+    "Wrong scaling: the coefficients are {factor} times the size they should be.",
+    "  Their squares add to {fraction_text(squares.sum(), divisor)}, and not to 1.",
+  ]
+}
+
+fn mistake_lines(numerators: [Int], divisor: Int) -> List<Text> {
+  var lines = List<Text>()
+  if numerators[3] != 0 {
+    lines.push("Forbidden term: |1,1⟩, because m1 + m2 = 2, but M = 0.")
+  }
+
+  for at in 0..3 {
+    if numerators[at] == 0 { lines.push("Missing term: {names[at]}.") }
+  }
+
+  lines.append(scaling_lines(numerators, divisor))
+  kept = [0, 1, 2].filter(at => numerators[at] > 0).map(at => names[at]).join(" and ")
+  flipped = [0, 1, 2].filter(at => numerators[at] < 0).map(at => names[at]).join(" and ")
+  if kept != "" and flipped != "" {
+    lines.push("Wrong relative signs: the sign is reversed on {flipped}, but not on {kept}.")
+  }
+
+  lines
+}
+
+test "every small answer is told just the mistakes that it made" {
+  state = ladder.state_of(samples.label("1 1 2 0"))
+  (first, middle) = (each(-2..=2), each(-4, -2, -1, 0, 1, 2, 4))
+  for last in -2..=2 {
+    for extra in 0..=1 {
+      numerators = [first, middle, last, extra]
+      sum = [3, 1, 2, 0].map(at => "{numerators[at]}{names[at]}").join(" + ")
+      for divisor in [1, 6, 24, max(1, numerators.sum(numerator => numerator.pow(2)))] {
+        feedback = review(state, "({sum}) / √{divisor}")
+        (said, mistakes) = (feedback.text.lines(), mistake_lines(numerators, divisor))
+        if mistakes.is_empty() {
+          comment = if first > 0 {
+            ""
+          } else {
+            " (every sign is reversed, which is the same state)"
+          }
+
+          expect feedback == Feedback { outcome: :accepted, text: "accepted{comment}" }
+        } else {
+          expect feedback.outcome is :rejected and said[0] == "rejected"
+          expect said[2..].join("\n") == mistakes.map(line => "  {line}").join("\n")
+        }
+      }
+    }
+  }
+}

@@ -1,4 +1,5 @@
 // These tests run the real main, with the real Go, on a simulated machine.
+import arrays
 import server/scenarios { CommandResult, run_command }
 
 fn with_tool(scene: fn()) { scenarios.run(main, autostart: false, scene) }
@@ -136,6 +137,64 @@ test "grade goes on past an unreadable answer, and counts the outcomes" with sce
   with_tool(() => {
     expect run_command("grade -", input: input)
       == CommandResult { ..printed(expected), exit_code: 1 }
+  })
+}
+
+// Each of these states is a single ket.
+table Task | spins: Str | state: Str | name: Str        | answer: Str {
+  up       | "1/2 1/2"  | "1 1"      | "|J=1, M=1⟩"     | "|1/2,1/2⟩"
+  down     | "1/2 1/2"  | "1 -1"     | "|J=1, M=-1⟩"    | "|-1/2,-1/2⟩"
+  first    | "1 1/2"    | "3/2 3/2"  | "|J=3/2, M=3/2⟩" | "|1,1/2⟩"
+  second   | "1/2 1"    | "3/2 3/2"  | "|J=3/2, M=3/2⟩" | "|1/2,1⟩"
+}
+
+type Attempt = right | negated | copied_from(Task) | blank
+type Class = List<(Task, List<Attempt>)> where it.size <= 6
+
+// Returns what's handed in, and the first line of what should be said about it.
+fn hand_in(task: Task, attempt: Attempt) -> (Text, Text) {
+  match attempt {
+    :right => (task.answer, "accepted")
+    :negated => ("-{task.answer}", "accepted (every sign is reversed, which is the same state)")
+    :copied_from(other) => (other.answer, if other == task { "accepted" } else { "rejected" })
+    :blank =>
+      ("", "unreadable at character 1 of the answer: expected a number, a square root or a ket")
+  }
+}
+
+test "each student's verdict, the totals and the exit code follow the sheet" (class: Class)
+    with scenarios {
+  var input = "", spins = "", expected = List<Text>(), verdicts = List<Text>()
+  for (task, attempts) in class {
+    if task.spins != spins { input.add("spins {task.spins}\n") }
+    spins = task.spins
+    input.add("state {task.state}\n")
+    expected.push("For j1 = {spins.replace(" ", " and j2 = ")}, {task.name} = {task.answer}")
+    for attempt in attempts {
+      (answer, verdict) = hand_in(task, attempt)
+      input.add("Student {verdicts.size}: {answer}\n")
+      expected.push("Student {verdicts.size}: {verdict}")
+      verdicts.push(verdict)
+    }
+
+    expected.push("")
+  }
+
+  [accepted, rejected, unreadable] = arrays.map(
+    ["accepted", "rejected", "unreadable"],
+    word => verdicts.count(verdict => verdict.starts_with(word)),
+  )
+  expected.push("{accepted} accepted, {rejected} rejected, {unreadable} unreadable")
+
+  with_tool(() => {
+    result = run_command("grade -", input: input)
+    if verdicts.is_empty() {
+      expect result == refused("the sheet has no answers")
+    } else {
+      unindented = result.stdout.lines().filter(line => not line.starts_with("  "))
+      expect unindented.join("\n") == expected.join("\n")
+      expect result.exit_code == if accepted == verdicts.size { 0 } else { 1 }
+    }
   })
 }
 
