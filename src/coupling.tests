@@ -1,3 +1,4 @@
+import ./plain { halved }
 import ./samples
 
 fn refusal(numbers: Str) -> Text {
@@ -16,11 +17,6 @@ test "each impossible combination has its own reason" {
   expect refusal("1 1 1 -2") == "M = -2 is impossible: |M| can't exceed J = 1"
   expect refusal("1 1 1 -1/2")
     == "M = -1/2 is impossible: it must differ from J = 1 by a whole number"
-}
-
-// Writes a doubled number, without the program's own printing.
-fn halved(twice: Int) -> Text {
-  if twice % 2 == 0 { "{twice / 2}" } else { "{twice}/2" }
 }
 
 // Returns every reason that's true of j1, j2, J and M, which are given doubled.

@@ -1,4 +1,5 @@
 import ./ladder
+import ./plain { fraction_text, root_text }
 import ./samples
 
 // The right answer is (|1,-1> - |-1,1>) / √2.
@@ -57,19 +58,6 @@ test "an answer that can't be read isn't called wrong" {
 // (|1,-1⟩ + 2|0,0⟩ + |-1,1⟩) / √6. It uses only Ints.
 const names = ["|1,-1⟩", "|0,0⟩", "|-1,1⟩", "|1,1⟩"]
 const right_numerators = [1, 2, 1, 0]
-
-fn fraction_text(above: Int, below: Int) -> Text {
-  shared = above.gcd(below)
-  if below == shared { "{above / shared}" } else { "{above / shared}/{below / shared}" }
-}
-
-fn root_text(above: Int, below: Int) -> Text {
-  root = (above * below).isqrt()
-  if root * root == above * below { return fraction_text(root, below) }
-
-  square = fraction_text(above, below)
-  if square.contains("/") { "√({square})" } else { "√{square}" }
-}
 
 // The answer's coefficients are the numerators over √divisor.
 fn scaling_lines(numerators: [Int], divisor: Int) -> List<Text> {

@@ -1,4 +1,4 @@
-import big { Integer }
+import ./plain { racah }
 import ./samples
 
 fn derived(numbers: Str) -> Text { state_of(samples.label(numbers)).expansion.format() }
@@ -24,38 +24,6 @@ test "each step is one lower than the last" {
     step => projections.push("{step.state.label.projection}"),
   )
   expect projections == ["5/2", "3/2", "1/2", "-1/2"]
-}
-
-// Returns the product of the factorials of some numbers, which are given doubled.
-fn factorials(doubled: [Int]) -> Integer {
-  var product = Integer.from_int(1)
-  for number in doubled {
-    for factor in 1..=number / 2 { product = product.mul_int(factor) }
-  }
-
-  product
-}
-
-// Racah's closed formula, which uses neither lowering nor Go. It returns the numerator and the
-// denominator of the coefficient's square, with the coefficient's sign.
-fn racah(label: Label, m1: Int, m2: Int) -> (Integer, Integer) {
-  (j1, j2) = (label.spins.first.twice, label.spins.second.twice)
-  (j, m) = (label.total.twice, label.projection.twice)
-
-  var sum = Integer.from_int(0), sum_denominator = Integer.from_int(1)
-  for k in 0..=j1 + j2 - j by 2 {
-    numbers = [k, j1 + j2 - j - k, j1 - m1 - k, j2 + m2 - k, j - j2 + m1 + k, j - j1 - m2 + k]
-    if numbers.any(number => number < 0) { continue }
-
-    divisor = factorials(numbers)
-    sum = sum.mul(divisor).add(sum_denominator.mul_int(if k % 4 == 0 { 1 } else { -1 }))
-    sum_denominator = sum_denominator.mul(divisor)
-  }
-
-  triangle = factorials([j + j1 - j2, j - j1 + j2, j1 + j2 - j]).mul_int(j + 1)
-  projections = factorials([j + m, j - m, j1 + m1, j1 - m1, j2 + m2, j2 - m2])
-  numerator = triangle.mul(projections).mul(sum).mul(sum.abs())
-  (numerator, factorials([j1 + j2 + j + 2]).mul(sum_denominator.pow(2)))
 }
 
 fn expect_racah(label: Label) {
