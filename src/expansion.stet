@@ -16,6 +16,9 @@ pub fn Expansion.coefficient(self, ket: Ket) -> Root { @terms.get(ket) else Root
 
 pub fn Expansion.kets_not_in(self, other: Expansion) -> List<Ket> {
   claim result.is_empty() == every ket, _ in @terms { other.terms.has(ket) }
+  claim every ket: Ket {
+    result.has(ket) == (@terms.has(ket) and not other.terms.has(ket))
+  }
 
   @terms.keys().filter(ket => not other.terms.has(ket))
 }

@@ -184,15 +184,9 @@ pub fn grade(state: State, given: Expansion) -> Verdict {
   // A right answer has none of the mistakes.
   spec is_right = agrees(expected, given, 1) or agrees(expected, given, -1)
   prove if is_right {
-    every ket in shared { has_same_size(expected, given, ket) }
-  }
-
-  prove if is_right {
     mistakes.forbidden.is_empty() and mistakes.missing.is_empty()
   }
 
-  prove if agrees(expected, given, 1) { signs.reversed.is_empty() }
-  prove if agrees(expected, given, -1) { signs.matching.is_empty() }
   prove if is_right { mistakes.is_empty() }
 
   if not mistakes.is_empty() { return :rejected(mistakes) }
@@ -217,6 +211,19 @@ fn compare_signs(expected: Expansion, given: Expansion, shared: [Ket]) -> Signs 
   claim every ket in result.reversed { shared.has(ket) and not result.matching.has(ket) }
   claim every ket in result.matching { shared.has(ket) and not result.reversed.has(ket) }
   claim every ket in shared { result.matching.has(ket) or result.reversed.has(ket) }
+
+  claim if agrees(expected, given, 1) { result.reversed.is_empty() }
+  claim if agrees(expected, given, -1) { result.matching.is_empty() } by {
+    // Naming one ket keeps the search short.
+    if result.matching.first() is some(ket) {
+      by_size_and_sign(expected, given, ket)
+      prove agrees_at(expected, given, ket, -1)
+    }
+  }
+
+  claim if agrees(expected, given, 1) or agrees(expected, given, -1) {
+    every ket in shared { has_same_size(expected, given, ket) }
+  }
 
   claim is_true_of_signs(expected, given, result.if_mixed())
 

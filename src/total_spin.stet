@@ -59,24 +59,18 @@ pub proof fn multiples_of_a_root_add(a: Int, b: Int, c: Int, unit: Int) {
   claim roots_add_to(unit * a * a.abs(), unit * b * b.abs(), unit * c * c.abs()) == (a + b == c)
 
   (x, y, z) = (unit * a * a.abs(), unit * b * b.abs(), unit * c * c.abs())
-  prove x.abs() == unit * a * a by { cases a >= 0 }
-  prove y.abs() == unit * b * b by { cases b >= 0 }
-  prove z.abs() == unit * c * c by { cases c >= 0 }
+  prove x.abs() == unit * a * a
+  prove y.abs() == unit * b * b
+  prove z.abs() == unit * c * c
 
+  // The first condition fixes the size of c.
   (cross, product) = (z.abs() - x.abs() - y.abs(), 2 * unit * a * b)
-  prove product.abs() == 2 * unit * a.abs() * b.abs() by {
-    cases a >= 0
-    cases b >= 0
-  }
-
-  prove 4 * x * y == product * product.abs()
   signed_squares_keep_order(cross, product, 1)
   prove (cross == product) == (c * c == (a + b) * (a + b))
 
+  // The second fixes its sign.
   signed_squares_keep_order(c, 0, unit)
   signed_squares_keep_order(a, -b, unit)
-  prove z.sign() == c.sign() and (x + y).sign() == (a + b).sign()
-
   signed_squares_keep_order(c, a + b, 1)
 }
 
@@ -100,7 +94,6 @@ pub fn has_total_spin(label: Label, sum: Expansion, common: Nat) -> Bool {
     }
 
     ket = Ket { first: Half { twice: m1 }, second: Half { twice: m - m1 } }
-    prove label.allows(ket)
     if not is_balanced_at(label, sum, common, ket) { return false }
     m1 += 2
   }
