@@ -50,6 +50,13 @@ pub fn Expansion.times(self, factor: Root) -> Expansion {
 pub fn Expansion.over(self, divisor: Root) -> Expansion { @times(Root.one().over(divisor)) }
 
 pub fn Expansion.squares(self) -> List<Rational> {
+  // The claims on normalization call this too, so they wouldn't notice a slip in it.
+  claim result.size == @terms.size
+  claim every at, coefficient in @terms.values() {
+    result[at].numerator.value() == coefficient.signed_square.numerator.value().abs()
+      and result[at].denominator == coefficient.signed_square.denominator
+  }
+
   @terms.values().map(coefficient => coefficient.square())
 }
 
