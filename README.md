@@ -72,18 +72,48 @@ Work grows quickly with the spins. `measure 100 100 100 0` takes about a second,
 `measure 500 500 500 0` about a minute.
 
 ## How sure it is
+No proof trusts Go's arithmetic, or needs a fraction to be in lowest terms. None says that a command
+finishes.
+
 **Proved:**
 - A choice of spins, J and M is refused exactly when it's impossible, or the spins add to more than
-  a billion. When J or M is refused, the rule that's blamed is one that it breaks.
-- Once an answer is read, it's accepted exactly when its coefficients are the derived state's, or
-  are all their negatives. That equal numbers are always read as the same fraction is only tested.
-- An answer with one coefficient right and another negated is rejected for its relative signs.
-- Every rejection has a reason, and lists exactly the terms that are extra or missing.
+  a billion. The rule that's blamed is one that it breaks, and the numbers that are given for the
+  reason are right. Reading the numbers, and putting the reason into words, are only tested.
+- Once an answer is read, it's accepted exactly when its coefficients have the values of the derived
+  state's, or are all their negatives. Reading it is only tested.
+- Every rejection has a reason, and each reason is true of the answer as it was read. The words that
+  explain it are only tested.
+  - It lists exactly the terms that are extra or missing. If a selection rule is named for an extra
+    term, the term breaks that rule.
+  - Relative signs are blamed exactly when some signs match and some are reversed, and the two lists
+    of kets are exact.
+  - Scaling is blamed only if a size is wrong. If one factor is named, it fits every term that the
+    answer shares with the state. If not, none would, and exactly the wrong sizes are listed.
+  - A wrong size goes unmentioned only if the answer has wrong terms, the shared ones are in
+    proportion, and its squares add to one. That such an answer is always let off is only tested.
+- Each piece of feedback starts with the verdict that's counted. `check` prints that feedback, and
+  chooses the exit code 0 just if it's accepted.
+- `grade` gives as many verdicts as it read answers, each for an answer against its own problem's
+  state. Its last line counts those verdicts, and it chooses 0 just if all are accepted. That each
+  student is graded once, with the verdict beside the right name, is only tested. So is the way
+  from the command line to these two commands, and from their codes to the exit.
 
-**Checked on every derived state:** its squared coefficients add to exactly one, and it has no term
-that a selection rule forbids. The check is proved right and doesn't trust Go. If it ever failed,
+**Checked on every derived state,** by checks that are proved to test just this. If one ever failed,
 the program would stop without printing that state.
+- Its squared coefficients add to exactly one, and it has no term that a selection rule forbids.
+- Applying J² multiplies it by J(J+1), so it has no wrong relative sign or weight.
+- The term with the highest m1 is positive.
 
-**Only tested:** that the derived coefficients are the true ones, against Racah's formula for every
-state of spins up to 4 and a few up to 50. So are Go's arithmetic, reading answers and sheets, the
-diagnosis of wrong scaling, which signs are called reversed, and all of the printed text.
+Only the true Clebsch-Gordan coefficients pass all of those. That's textbook physics, as is the
+formula for J², and neither is proved here. The factor that's named for wrong scaling is checked
+too, after Go has reduced it.
+
+**Only tested:**
+- That a derivation passes its checks. Its result is compared with Racah's formula for every state
+  of spins up to 4, and a few up to 50.
+- The working and the probabilities that `derive` prints. Every line is compared with one that's
+  made from Racah's formula, for every state of spins up to 5/2, and a few up to 7.
+- What a written answer means, on generated answers whose exact values are worked out separately.
+- The words of refusals and of feedback, against plain models, for small spins and for over a
+  thousand answers to one problem. Whole sheets are generated and graded too.
+- Go's arithmetic, and that it returns lowest terms, which reading and printing rely on.
