@@ -1,5 +1,4 @@
 // These tests run the real main, with the real Go, on a simulated machine.
-import arrays
 import server/scenarios { CommandResult, run_command }
 import ./samples
 import ./working
@@ -212,10 +211,9 @@ test "each student's verdict, the totals and the exit code follow the sheet" (cl
     expected.push("")
   }
 
-  [accepted, rejected, unreadable] = arrays.map(
-    ["accepted", "rejected", "unreadable"],
-    word => verdicts.count(verdict => verdict.starts_with(word)),
-  )
+  accepted = verdicts.count(verdict => verdict.starts_with("accepted"))
+  rejected = verdicts.count(verdict => verdict.starts_with("rejected"))
+  unreadable = verdicts.count(verdict => verdict.starts_with("unreadable"))
   expected.push("{accepted} accepted, {rejected} rejected, {unreadable} unreadable")
 
   with_tool(() => {
