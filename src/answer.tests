@@ -16,6 +16,11 @@ test "the usual ways to write the singlet all mean the same" {
   expect parse(text) == sum_of([("1/2 -1/2", 1, 2), ("-1/2 1/2", -1, 2)])
 }
 
+test "an answer may be pasted with a typeset page's spaces" {
+  expect parse("(|1,\u{2009}0⟩\u{a0}−\u{a0}|0,\u{2009}1⟩) / √2\u{200b}")
+    == sum_of([("1 0", 1, 2), ("0 1", -1, 2)])
+}
+
 test "a root covers only the next factor" { expect parse("√2/3 |0,0>") == sum_of([("0 0", 2, 9)]) }
 
 test "a decimal is exact" {

@@ -53,3 +53,15 @@ test "new spins don't inherit the last state" {
   expect complaint("spins 1 1\nstate 1 0\nspins 2 1\nAda: x")
     == "4: an answer needs a `spins` line and then a `state` line above it"
 }
+
+test "a heading with a no-break space is still a heading" {
+  expect parse("spins 1 0\nstate 1 1\nAda: x\nState\u{a0}: 1 -1\nBen: y")
+    == [problem("1 0 1 1", [("Ada", "x")]), problem("1 0 1 -1", [("Ben", "y")])]
+}
+
+test "sheets that were saved on Windows can be joined" {
+  first = "\u{feff}Spins: 1 0\r\nState: 1 1\r\nAda: x\r\n"
+  second = "\u{feff}Spins: 0 1\r\nState: 1 1\r\n"
+  expect parse(first + second + "\u{feff}Ben: y\r\n")
+    == [problem("1 0 1 1", [("Ada", "x")]), problem("0 1 1 1", [("Ben", "y")])]
+}
