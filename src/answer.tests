@@ -86,6 +86,12 @@ test "an answer means what school algebra says" (seed: u64) {
   }
 }
 
+test "a pasted answer means what it looks like" (seed: u64) {
+  var rng = random.new(seed)
+  answer = written.any_answer(edit rng, 3)
+  expect misreading(written.pasted(edit rng, answer.text), answer.values) is none
+}
+
 test "what's printed reads back" (terms: List<(Ket, Int, u16)>) {
   var sum = Expansion()
   for (ket, numerator, denominator) in terms {

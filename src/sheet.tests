@@ -1,4 +1,6 @@
+import random { Rng }
 import ./samples
+import ./written
 
 fn problem(numbers: Str, answers: [(Str, Str)]) -> Problem {
   submissions = answers.map(((student, answer)) => Submission { student, answer })
@@ -64,4 +66,46 @@ test "sheets that were saved on Windows can be joined" {
   second = "\u{feff}Spins: 0 1\r\nState: 1 1\r\n"
   expect parse(first + second + "\u{feff}Ben: y\r\n")
     == [problem("1 0 1 1", [("Ada", "x")]), problem("0 1 1 1", [("Ben", "y")])]
+}
+
+fn any_heading(edit rng: Rng, word: Str, first: Half, second: Half) -> Text {
+  spelled = written.pick(edit rng, [word, word.upper_ascii()])
+  indent = written.pick(edit rng, ["", "  "])
+  separator = written.pick(edit rng, [" ", ":", ": ", " : "])
+  written.pasted(edit rng, "{indent}{spelled}{separator}{first} {second} ")
+}
+
+// Returns a sheet's lines, and the problems that someone who looked at them would see.
+fn any_sheet(edit rng: Rng) -> (List<Text>, List<Problem>) {
+  var lines = List<Text>(), problems = List<Problem>()
+  for _ in 0..=rng.below(4) {
+    (first, second) = (rng.below(4), rng.below(4))
+    labels = samples.all_labels(first, second)
+    label = labels[rng.below(labels.size)]
+    lines.push(any_heading(edit rng, "spins", label.spins.first, label.spins.second))
+    lines.push(any_heading(edit rng, "state", label.total, label.projection))
+
+    var submissions = List<Submission>()
+    for _ in 0..rng.below(4) {
+      ignored = written.pick(edit rng, ["", "  ", "# Week 2: more", " # state 0 0"])
+      lines.push(written.pasted(edit rng, ignored))
+
+      // Some names need a character that can't be seen.
+      student = written.pick(edit rng, ["Ada", "Spinelli", "Jo (Ohio State)", "Ali\u{200c}reza"])
+      answer = "|{lines.size},0>"
+      gap = written.pick(edit rng, ["", " ", "\u{a0}"])
+      lines.push("{gap}{student}{gap}: {answer}")
+      submissions.push(Submission { student, answer })
+    }
+
+    problems.push(Problem { label, submissions })
+  }
+
+  (lines, problems)
+}
+
+test "each answer belongs to the headings that can be seen above it" (seed: u64) {
+  var rng = random.new(seed)
+  (lines, problems) = any_sheet(edit rng)
+  expect parse(lines.join(each("\n", "\r\n"))) == problems
 }

@@ -75,7 +75,7 @@ fn Written.scaled(self, factor: Surd) -> List<Surd>? {
 
 fn Written.number(self) -> Surd { (@values else panic("a number has a value"))[0] }
 
-fn pick(edit rng: Rng, choices: [Str]) -> Text { choices[rng.below(choices.size)] }
+pub fn pick(edit rng: Rng, choices: [Str]) -> Text { choices[rng.below(choices.size)] }
 
 // No number is zero, so any of them can be a divisor.
 fn simple_number(edit rng: Rng) -> Written {
@@ -162,4 +162,23 @@ pub fn any_answer(edit rng: Rng, depth: Int) -> Written {
       sum(edit rng, inner, more)
     }
   }
+}
+
+const spaces = " \t\u{b}\u{a0}\u{2003}\u{2009}\u{202f}\u{205f}\u{3000}"
+const unseen = "\u{ad}\u{200b}\u{200e}\u{2060}\u{2062}\u{feff}"
+
+// Returns text that looks the same, as it might after a trip through a word processor or a web
+// page.
+pub fn pasted(edit rng: Rng, text: Str) -> Text {
+  var alike = ""
+  for char in text.chars {
+    if rng.below(4) == 0 { alike.push_char(pick_char(edit rng, unseen)) }
+    alike.push_char(if char == ' ' { pick_char(edit rng, spaces) } else { char })
+  }
+
+  alike
+}
+
+fn pick_char(edit rng: Rng, choices: Str) -> Char {
+  choices.char_list()[rng.below(choices.char_count())]
 }
