@@ -28,6 +28,8 @@
 - A ket that obeys the selection rules, but whose true coefficient is zero, is a forbidden term.
 - An answer with forbidden or missing terms isn't also blamed for its overall scale, if its own
   squares add to one.
+- Answers and headings are read as they look. Any kind of space is a space, and an invisible
+  character is ignored, and isn't counted in a mistake's position.
 - An unreadable answer is counted apart from the rejected ones, and the rest are still graded.
 - Any other bad line refuses the whole sheet before anyone is graded. So does having no answers.
 - In a sheet, a line whose first word is `spins` or `state`, in any case and with or without a

@@ -8,6 +8,7 @@ import scan { Scanner }
 import ./coupling { Ket }
 import ./expansion { Expansion }
 import ./half { Half }
+import ./pasted
 import ./rational { MathBig, Rational }
 import ./root { Root }
 
@@ -17,9 +18,9 @@ const projection_bytes = ascii_set("0123456789./+-")
 type Value = number(Root) | kets(Expansion)
 
 pub fn parse(text: Str) -> Expansion {
-  // Text that's pasted from a typeset page has its own minus sign. It may have line breaks
-  // too, and without those a column is enough to locate a mistake.
-  plain = text.replace("−", "-").replace("\n", " ")
+  // Text that's pasted from a typeset page has its own minus sign. This is all one line, so a
+  // column is enough to locate a mistake.
+  plain = pasted.as_seen(text).replace("−", "-")
   var input = scan.new(plain)
   value = parse_sum(edit input) catch TooDeep(_) { fail input.error("this is nested too deeply") }
   if input.skip_to_token() is not none {

@@ -38,7 +38,8 @@ test "a mistake is reported with its column" {
   expect problem("1/2") == "4: expected a ket, such as |1,-1/2>"
   expect problem("1 + |0,0>") == "1: this term has no ket"
   expect problem("−|0,0⟩ + 1") == "10: this term has no ket"
-  expect problem("1 1/2|0,0>") == "3: expected +, - or the end of the answer"
+  expect problem(each("1 1/2|0,0>", "1\u{2009}1/2|0,0>"))
+    == "3: expected +, - or the end of the answer"
   expect problem("1/2√3 |0,0>") == "4: a/b c is ambiguous, so write a/(b c) or (a/b) c"
   expect problem("|0,0>/0") == "6: can't divide by zero"
   expect problem("1/|0,0>") == "2: can't divide by a ket"

@@ -5,8 +5,10 @@
 //   state 0 0
 //   Ada: (|1/2,-1/2> - |-1/2,1/2>) / sqrt(2)
 import printf
+import unicode
 import ./coupling { Label, Refusal, Spins }
 import ./half { Half }
+import ./pasted
 
 pub data Problem { label: Label, submissions: List<Submission> = [] }
 
@@ -22,8 +24,9 @@ type Reader { finished: List<Problem> = [], spins: Spins? = none, current: Probl
 
 pub fn parse(text: Str) -> List<Problem> {
   var reader = Reader {}
-  for index, line in text.trim_prefix("\u{feff}").lines() {
-    reader.read_line(line.trim()) catch e {
+  for index, line in text.lines() {
+    // Where files were joined, any line may start with a byte order mark.
+    reader.read_line(line.trim_prefix("\u{feff}")) catch e {
       reason = match e {
         Refusal(refusal) => refusal.reason()
         Malformed(malformed) => malformed.reason
@@ -38,10 +41,11 @@ pub fn parse(text: Str) -> List<Problem> {
 }
 
 fn Reader.read_line(edit self, line: Str) {
-  if line.is_empty() or line.starts_with("#") { return }
+  seen = pasted.as_seen(line)
+  if seen.is_blank() or seen.trim().starts_with("#") { return }
 
   // If "State: 1 0" were taken for a student, the answers below it would get the wrong problem.
-  heading = line.lower_ascii().replace(":", " ")
+  heading = seen.lower_ascii().replace(":", " ")
   words = heading.words().list()
   match words {
     ["spins", ..] => {
@@ -63,7 +67,7 @@ fn Reader.read_submission(edit self, line: Str) {
   (name, some(answer)) = line.cut(':')
     else fail Malformed { reason: "expected `spins J1 J2`, `state J M` or `NAME: ANSWER`" }
 
-  if name.is_empty() {
+  if pasted.as_seen(name).is_blank() {
     fail Malformed { reason: "an answer needs a student's name" }
   }
 
@@ -71,7 +75,8 @@ fn Reader.read_submission(edit self, line: Str) {
     reason: "an answer needs a `spins` line and then a `state` line above it",
   }
 
-  student = printf.replace_control_chars(name.trim())
+  // A name keeps its invisible characters, since some languages spell with them.
+  student = printf.replace_control_chars(unicode.trim(name))
   problem.submissions.push(Submission { student, answer: answer.trim() })
 }
 

@@ -48,7 +48,7 @@ test "an instructor's mistake is reported with its line" {
   expect complaint("spins 1 1 1") == "1: expected `spins J1 J2`"
   expect complaint("state 1 1") == "1: a state needs a `spins` line above it"
   expect complaint("Ada |1,0>") == "1: expected `spins J1 J2`, `state J M` or `NAME: ANSWER`"
-  expect complaint(" :") == "1: an answer needs a student's name"
+  expect complaint(each(" :", "\u{a0}\u{200e}:")) == "1: an answer needs a student's name"
 }
 
 test "new spins don't inherit the last state" {

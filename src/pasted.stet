@@ -1,0 +1,13 @@
+// Text from a word processor, a web page or a joined file has characters that its reader can't see.
+import unicode
+
+// Makes every kind of space or line break a plain space, and drops what's invisible.
+pub fn as_seen(text: Str) -> Text {
+  var seen = ""
+  for char in text.chars {
+    if unicode.is_default_ignorable(char) { continue }
+    seen.push_char(if char.is_space() { ' ' } else { char })
+  }
+
+  seen
+}
