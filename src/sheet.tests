@@ -109,3 +109,8 @@ test "each answer belongs to the headings that can be seen above it" (seed: u64)
   (lines, problems) = any_sheet(edit rng)
   expect parse(lines.join(each("\n", "\r\n"))) == problems
 }
+
+test "a mistyped heading isn't taken for a student" {
+  expect complaint("spins 1 0\nstate 1 1\nStates: 1 -1\nBen: |-1,0>")
+    == "3: this looks like a heading, so write `spins J1 J2` or `state J M`"
+}
