@@ -114,3 +114,24 @@ test "a mistyped heading isn't taken for a student" {
   expect complaint("spins 1 0\nstate 1 1\nStates: 1 -1\nBen: |-1,0>")
     == "3: this looks like a heading, so write `spins J1 J2` or `state J M`"
 }
+
+test "a heading that's slightly off refuses the sheet at its line" (seed: u64) {
+  var rng = random.new(seed)
+  (lines, _) = any_sheet(edit rng)
+
+  // U+FFFD is what becomes of a no-break space that wasn't saved as UTF-8.
+  before = written.pick(edit rng, ["", "2) ", "- ", "Next ", "**", "\u{fffd}"])
+  word = written.pick(edit rng, ["spin", "Spins", "STATE", "States"])
+  after = written.pick(edit rng, ["2", "(b)", "**", ".", "\u{fffd}"])
+  numbers = written.pick(edit rng, ["1 0", "1/2, 1/2", "J=1 M=0"])
+  heading = written.pasted(edit rng, "{before}{word}{after}: {numbers}")
+  text = (lines + [heading, "Ben: |0,0>"]).join("\n")
+  expect complaint(text)
+    == "{lines.size + 1}: this looks like a heading, so write `spins J1 J2` or `state J M`"
+}
+
+test "an answer alone never makes a line a heading" (answer: Text) {
+  line = each(answer.replace("\n", " "), "1 0", "the state is 1/2")
+  expect parse("spins 0 0\nstate 0 0\nSpinelli: {line}")
+    == [problem("0 0 0 0", [("Spinelli", line.trim())])]
+}
