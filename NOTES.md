@@ -34,4 +34,6 @@
 - Any other bad line refuses the whole sheet before anyone is graded. So does having no answers.
 - In a sheet, a line whose first word is `spins` or `state`, in any case and with or without a
   colon, is never taken for a student's.
+- A line such as `Next state: 1 0` is taken for a mistyped heading, and refuses the sheet. That's any
+  whose name has the word spin, spins, state or states, and whose answer has a digit but no ket.
 - The probabilities are for measuring m1 and m2. Outcomes that can't happen aren't listed.

@@ -71,6 +71,10 @@ fn Reader.read_submission(edit self, line: Str) {
     fail Malformed { reason: "an answer needs a student's name" }
   }
 
+  if resembles_heading(name, answer) {
+    fail Malformed { reason: "this looks like a heading, so write `spins J1 J2` or `state J M`" }
+  }
+
   edit problem = @current else fail Malformed {
     reason: "an answer needs a `spins` line and then a `state` line above it",
   }
@@ -78,6 +82,15 @@ fn Reader.read_submission(edit self, line: Str) {
   // A name keeps its invisible characters, since some languages spell with them.
   student = printf.replace_control_chars(unicode.trim(name))
   problem.submissions.push(Submission { student, answer: answer.trim() })
+}
+
+// Whether a line such as "Next state: 1 0" was more likely meant as a heading than as an answer.
+fn resembles_heading(name: Str, answer: Str) -> Bool {
+  if answer.has('|') or not answer.bytes.any(byte => byte.is_digit()) { return false }
+
+  seen = pasted.as_seen(name).lower_ascii()
+  words = unicode.split_where(seen, char => not unicode.is_letter(char))
+  words.any(word => word is "spin" | "spins" | "state" | "states")
 }
 
 fn Reader.finish_problem(edit self) {

@@ -135,3 +135,9 @@ test "an answer alone never makes a line a heading" (answer: Text) {
   expect parse("spins 0 0\nstate 0 0\nSpinelli: {line}")
     == [problem("0 0 0 0", [("Spinelli", line.trim())])]
 }
+
+test "a name alone doesn't make a line a mistyped heading" {
+  answer = each("|0,0>", "no idea", "")
+  expect parse("spins 0 0\nstate 0 0\nJo (Ohio State): {answer}")
+    == [problem("0 0 0 0", [("Jo (Ohio State)", answer)])]
+}
