@@ -142,6 +142,13 @@ test "check exits with 1 unless the answer is accepted" with scenarios {
   })
 }
 
+test "check doesn't exit with 0 for an answer of --help" with scenarios {
+  with_tool(() => {
+    expect run_command("check 1 1 1 1 --help")
+      == refused("no answer was checked. For help, run just `spins check --help`")
+  })
+}
+
 test "grade goes on past an unreadable answer, and counts the outcomes" with scenarios {
   input = """
     spins 1/2 1/2
