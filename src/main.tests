@@ -149,6 +149,30 @@ test "check doesn't exit with 0 for an answer of --help" with scenarios {
   })
 }
 
+test "no answer that looks like an option exits with 0" with scenarios {
+  letters = "abcdefghijklmnopqrstuvwxyzHV?".char_list().map(letter => "{letter}")
+  dashes = each("", "-", "--")
+  with_tool(
+    () => for name in letters + ["help", "version", "completions", "hh", "help=1"] {
+      answer = "{dashes}{name}"
+      exit_code = if answer is "-h" | "--help" { 2 } else { 1 }
+      expect run_command("check 1 1 1 -1 '{answer}'").exit_code == exit_code
+      expect run_command("check 1 1 1 -1 -- '{answer}'").exit_code == 1
+
+      // A script may have left the answer unquoted.
+      expect run_command("check 1 1 1 -1 '|0,0>' '{answer}'").exit_code == 2
+    }
+  )
+}
+
+test "help is printed when that's all that's asked for" with scenarios {
+  request = each("--help", "help", "help check", "check -h", "check --help", "derive 1 1 --help")
+  with_tool(() => {
+    result = run_command(request)
+    expect result.exit_code == 0 and result.stdout.starts_with("usage: spins ")
+  })
+}
+
 test "grade goes on past an unreadable answer, and counts the outcomes" with scenarios {
   input = """
     spins 1/2 1/2
