@@ -36,4 +36,6 @@
   colon, is never taken for a student's.
 - A line such as `Next state: 1 0` is taken for a mistyped heading, and refuses the sheet. That's any
   whose name has the word spin, spins, state or states, and whose answer has a digit but no ket.
+- `check` refuses `-h` or `--help` after its numbers, so that no answer gets help's exit code of 0.
+  Put `--` before an answer to have it checked whatever it is.
 - The probabilities are for measuring m1 and m2. Outcomes that can't happen aren't listed.

@@ -159,7 +159,15 @@ fn run(command: Command) -> u8 {
 fn refuse(reason: Str) -> u8 { io.report(2, "spins: {system.unquoted_line(reason)}") }
 
 fn main() -> u8 {
-  command = cli.read<Command>("spins") catch e { return cli.report(e) }
+  command = cli.read<Command>("spins", prints_help: false) catch e {
+    // A student's answer may be `-h`, and a script would take help's exit code for "accepted".
+    if e.reason is :help and e.command == "check" and e.operand_count > 0 {
+      return refuse("no answer was checked. For help, run just `spins check --help`")
+    }
+
+    return cli.report(e)
+  }
+
   run(command) catch e {
     match e {
       Refusal(refusal) => refuse(refusal.reason())

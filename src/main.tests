@@ -155,7 +155,7 @@ test "no answer that looks like an option exits with 0" with scenarios {
   with_tool(
     () => for name in letters + ["help", "version", "completions", "hh", "help=1"] {
       answer = "{dashes}{name}"
-      exit_code = if answer is "-h" | "--help" { 2 } else { 1 }
+      exit_code = if answer is "-h" | "-help" | "--help" { 2 } else { 1 }
       expect run_command("check 1 1 1 -1 '{answer}'").exit_code == exit_code
       expect run_command("check 1 1 1 -1 -- '{answer}'").exit_code == 1
 
