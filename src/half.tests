@@ -18,3 +18,7 @@ test "a number may be as large as a billion" {
 expect "{Half { twice: -3 }} {Half { twice: -4 }}" == "-3/2 -2"
 
 test "what's printed reads back" (number: Half) { expect parse("{number}") == number }
+
+test "a number may be written as it is in a coefficient" {
+  expect parse(each("-.5", "−1/2")) == Half { twice: -1 }
+}
