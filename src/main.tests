@@ -1,5 +1,6 @@
 // These tests run the real main, with the real Go, on a simulated machine.
 import server/scenarios { CommandResult, run_command }
+import ./plain
 import ./samples
 import ./working
 
@@ -132,6 +133,36 @@ test "check takes an answer that starts with a minus" with scenarios {
     """
   with_tool(() => {
     expect run_command("check 1/2 1/2 1 1 '-|1/2,1/2>'") == printed(expected)
+  })
+}
+
+// Returns the usual ways to write a number, which is given doubled.
+fn spellings(twice: Int) -> List<Text> {
+  size = twice.abs()
+  decimal = "{size / 2}.{5 * (size % 2)}"
+  sizes: List<Text> = [
+    plain.halved(size),
+    "{size}/2",
+    decimal,
+    "{decimal}0",
+    decimal.trim_prefix("0"),
+  ]
+  signs = if twice < 0 { ["-", "−"] } else { ["", "+"] }
+  signs.flat_map(sign => sizes.map(digits => "{sign}{digits}"))
+}
+
+test "a number means the same in a command, a heading and a ket" with scenarios {
+  twice = each(-3..=3)
+  j = "{twice.abs()}/2"
+  with_tool(() => {
+    for m in spellings(twice) {
+      checked = run_command("check {j} 0 {j} {m} '|{twice}/2,0>'")
+      expect checked.stdout.ends_with("Answer: accepted\n")
+      expect run_command("measure {j} 0 {j} {m}") == run_command("measure {j} 0 {j} {twice}/2")
+
+      input = "spins {j} 0\nstate {j} {m}\nAda: |{twice}/2,0>\nBen: |{m},0>"
+      expect run_command("grade -", input: input).stdout.contains("Ada: accepted\nBen: accepted\n")
+    }
   })
 }
 
