@@ -20,6 +20,8 @@
 
 ## Other rules
 - A decimal is taken exactly as it's written, so 0.707 for √(1/2) is rejected as wrong scaling.
+- A spin or a projection is written as a whole number, a decimal or a fraction over 2, so `6/4` is
+  refused.
 - Coefficients are real. An answer with a phase such as `i` is unreadable.
 - An answer that could mean two things, such as `1/2√3` or `1 1/2`, is unreadable, and isn't guessed at.
 - An answer that's nested 200 levels deep or more is unreadable.

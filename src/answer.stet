@@ -18,9 +18,8 @@ const projection_bytes = ascii_set("0123456789./+-")
 type Value = number(Root) | kets(Expansion)
 
 pub fn parse(text: Str) -> Expansion {
-  // Text that's pasted from a typeset page has its own minus sign. This is all one line, so a
-  // column is enough to locate a mistake.
-  plain = pasted.as_seen(text).replace("−", "-")
+  // This has no line breaks, so a column is enough to locate a mistake.
+  plain = pasted.as_seen(text)
   var input = scan.new(plain)
   value = parse_sum(edit input) catch TooDeep(_) { fail input.error("this is nested too deeply") }
   if input.skip_to_token() is not none {

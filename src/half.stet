@@ -1,4 +1,5 @@
 // Whole and half-whole numbers, which is what every spin and every projection of one is.
+import ./pasted
 
 // The ladder operators multiply two quantum numbers, and this keeps that product inside an Int.
 pub const max_size = 1_000_000_000
@@ -27,10 +28,11 @@ pub Half is FromText {
   fn read(text: Str) -> Half? { parse(text) }
 }
 
-// Reads a number such as 2, -3/2, +1/2 or 1.5.
+// Reads a number such as 2, -3/2, +1/2, 1.5 or .5.
 pub fn parse(text: Str) -> Half? {
-  if text.strip_prefix("-") is some(size) { return parse_unsigned(size)?.negated() }
-  parse_unsigned(text.trim_prefix("+"))
+  seen = pasted.as_seen(text)
+  if seen.strip_prefix("-") is some(size) { return parse_unsigned(size)?.negated() }
+  parse_unsigned(seen.trim_prefix("+"))
 }
 
 fn parse_unsigned(text: Str) -> Half? {
@@ -39,7 +41,7 @@ fn parse_unsigned(text: Str) -> Half? {
   }
 
   (digits, decimals) = text.cut('.')
-  whole = try Twice.of(try digits.parse_digits(10))
+  whole = if text.starts_with(".") { 0 } else { try Twice.of(try digits.parse_digits(10)) }
   halves = if decimals is some(places) { try halves_in(places) } else { 0 }
   Half { twice: try Twice.of(2 * whole + halves) }
 }

@@ -8,6 +8,7 @@ test "fractions, decimals and signs are read" {
 test "anything but a multiple of a half is refused" {
   expect parse(each("1/3", "0.25", "0.55", "0.05", "1/0", "1.5/2")) is none
   expect parse(each("", "-", "/2", "1.", "--1", "-+1", "++1", "one", "1 ")) is none
+  expect parse(each(".", "-.", ".25", ".5.5", ".5/2", "−−1", "−+1")) is none
 }
 
 test "a number may be as large as a billion" {

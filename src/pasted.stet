@@ -1,7 +1,8 @@
 // Text from a word processor, a web page or a joined file has characters that its reader can't see.
 import unicode
 
-// Makes every kind of space or line break a plain space, and drops what's invisible.
+// Drops what's invisible, and makes a typeset minus a plain one. Any space or line break becomes
+// a plain space.
 pub fn as_seen(text: Str) -> Text {
   var seen = ""
   for char in text.chars {
@@ -9,5 +10,5 @@ pub fn as_seen(text: Str) -> Text {
     seen.push_char(if char.is_space() { ' ' } else { char })
   }
 
-  seen
+  seen.replace("−", "-")
 }
