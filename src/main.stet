@@ -9,7 +9,7 @@ import ./feedback { Outcome }
 import ./half { Half }
 import ./ladder
 import ./measurement
-import ./sheet { Problem }
+import ./sheet { Problem, Submission }
 
 // Adds two quantum spins exactly. Write each number like 1, 3/2 or -0.5.
 type Command =
@@ -77,6 +77,14 @@ fn read_sheet(path: Path?) -> List<Problem> {
   sheet.parse(input.read_all().utf8_lossy())
 }
 
+spec fn is_graded(label: Label, submission: Submission) -> Bool {
+  any feedback.review(state, text) returned review {
+    state.label == label
+      and text == submission.answer
+      and Console.print("{submission.student}: {review.text}") returned _
+  }
+}
+
 spec fn is_all_accepted() -> Bool {
   every feedback.review returned review { review.outcome is :accepted }
 }
@@ -89,6 +97,11 @@ fn grade_problems(problems: [Problem]) -> u8 {
       problem.label == state.label
         and any submission in problem.submissions { submission.answer == text }
     }
+  }
+
+  // Nobody is left out, and each student's feedback is printed beside their own name.
+  claim every problem in problems {
+    every submission in problem.submissions { is_graded(problem.label, submission) }
   }
 
   // The totals are of just those reviews, and are the last thing that's printed.
@@ -115,6 +128,9 @@ fn grade_problems(problems: [Problem]) -> u8 {
   for done, problem in problems {
     invariant feedback.review.calls.size == problems[..done].sum(past => past.submissions.size)
     invariant is_all_accepted() == outcomes.all(outcome => outcome is :accepted)
+    invariant every past in problems[..done] {
+      every submission in past.submissions { is_graded(past.label, submission) }
+    }
 
     state = ladder.state_of(problem.label)
     Console.print("For {state.label.spins}, {state.format()}")
@@ -122,6 +138,11 @@ fn grade_problems(problems: [Problem]) -> u8 {
       invariant feedback.review.calls.size
         == problems[..done].sum(past => past.submissions.size) + at
       invariant is_all_accepted() == outcomes.all(outcome => outcome is :accepted)
+      invariant every past in problems[..done] {
+        every earlier in past.submissions { is_graded(past.label, earlier) }
+      }
+
+      invariant every earlier in problem.submissions[..at] { is_graded(problem.label, earlier) }
 
       review = feedback.review(state, submission.answer)
       Console.print("{submission.student}: {review.text}")
