@@ -85,6 +85,12 @@ spec fn is_graded(label: Label, submission: Submission) -> Bool {
   }
 }
 
+spec fn matches_reviews(outcomes: [Outcome]) -> Bool {
+  outcomes.size == feedback.review.calls.size and every at, call in feedback.review.calls {
+    call.result is some(review) and review.outcome == outcomes[at]
+  }
+}
+
 spec fn is_all_accepted() -> Bool {
   every feedback.review returned review { review.outcome is :accepted }
 }
@@ -105,11 +111,7 @@ fn grade_problems(problems: [Problem]) -> u8 {
   }
 
   // The totals are of just those reviews, and are the last thing that's printed.
-  claim before totals(outcomes) {
-    outcomes.size == feedback.review.calls.size and every at, call in feedback.review.calls {
-      call.result is some(review) and review.outcome == outcomes[at]
-    }
-  }
+  claim before totals(outcomes) { matches_reviews(outcomes) }
 
   claim if result != 2 {
     last totals returned line and last Console.print(printed) returned _ and printed == line
@@ -127,6 +129,7 @@ fn grade_problems(problems: [Problem]) -> u8 {
   var outcomes = List<Outcome>()
   for done, problem in problems {
     invariant feedback.review.calls.size == problems[..done].sum(past => past.submissions.size)
+    invariant matches_reviews(outcomes)
     invariant is_all_accepted() == outcomes.all(outcome => outcome is :accepted)
     invariant every past in problems[..done] {
       every submission in past.submissions { is_graded(past.label, submission) }
@@ -137,6 +140,7 @@ fn grade_problems(problems: [Problem]) -> u8 {
     for at, submission in problem.submissions {
       invariant feedback.review.calls.size
         == problems[..done].sum(past => past.submissions.size) + at
+      invariant matches_reviews(outcomes)
       invariant is_all_accepted() == outcomes.all(outcome => outcome is :accepted)
       invariant every past in problems[..done] {
         every earlier in past.submissions { is_graded(past.label, earlier) }
