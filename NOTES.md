@@ -9,6 +9,18 @@
 - **Must the fractions stay inside Go?** SPEC.md has math/big "holding" them. It does every sum,
   product, quotient and root of a derivation, but each result is copied back, so that it can be
   checked and compared by proved code.
+- **Should a line such as `Stat: 1 0` or `Problem 2: state 1 0` refuse the sheet?** It's taken for a
+  student's unreadable answer, so those below it are graded against the problem before. Refusing it
+  would let a student who answers `1 0` stop the class from being graded.
+- **May a student's name start with `#`?** `#1042: |1,0>` is a comment, so it's skipped without a
+  word. A comment could need a space after its `#` instead.
+- **Are `√1/2` and `+-` ambiguous?** The first is read as 1/2, though a student may mean √(1/2). The
+  second is read as a minus, so it can be accepted from one who meant ±. Both could be unreadable.
+- **Should more right answers be read?** These are unreadable: one with an overall phase of `i`, one
+  with a sum in a coefficient, such as `√(1 - 1/3)`, one that starts `|1,0> =`, and one whose unlike
+  roots only cancel later, such as `√3|0,0> + |0,0> - √3|0,0>`.
+- **Should there be a limit on work?** There's none. Spins near a billion can take hours, and an
+  answer of 100 kB that's built to be slow can hold up a sheet for minutes.
 
 ## Rules that must always hold
 1. The squared coefficients of every derived state add to exactly one.

@@ -93,13 +93,12 @@ finishes.
     proportion, and its squares add to one. That such an answer is always let off is only tested.
 - Each piece of feedback starts with the verdict that's counted. `check` prints that feedback, and
   chooses the exit code 0 just if it's accepted.
-- `grade` gives as many verdicts as it read answers, each for an answer against its own problem's
-  state. Its last line counts those verdicts, and it chooses 0 just if all are accepted. That each
-  student is graded once, with the verdict beside the right name, is only tested. So is the way
-  from the command line to these two commands, and from their codes to the exit.
+- Once a sheet is read, `grade` checks every answer against its own problem's state, and prints the
+  feedback beside that student's name. Its last line counts those verdicts, and it chooses 0 just if
+  all are accepted. The order of the lines, and that none is added or repeated, is only tested.
 
-**Checked on every derived state,** by checks that are proved to test just this. If one ever failed,
-the program would stop without printing that state.
+**Checked on every derived state,** by checks that are proved to let nothing else through. If one
+ever failed, the program would stop without printing that state.
 - Its squared coefficients add to exactly one, and it has no term that a selection rule forbids.
 - Applying J² multiplies it by J(J+1), so it has no wrong relative sign or weight.
 - The term with the highest m1 is positive.
@@ -111,9 +110,11 @@ too, after Go has reduced it.
 **Only tested:**
 - That a derivation passes its checks. Its result is compared with Racah's formula for every state
   of spins up to 4, and a few up to 50.
-- The working and the probabilities that `derive` prints. Every line is compared with one that's
-  made from Racah's formula, for every state of spins up to 5/2, and a few up to 7.
+- How states, working and probabilities are printed. Every line of `derive` is compared with one
+  that's made from Racah's formula, for every state of spins up to 5/2, and a few up to 7.
 - What a written answer means, on generated answers whose exact values are worked out separately.
+- Reading a sheet: which lines are answers, and whose and for which problem they are.
+- The way from the command line to each command, and from the code that it chooses to the exit.
 - The words of refusals and of feedback, against plain models, for small spins and for over a
   thousand answers to one problem. Whole sheets are generated and graded too.
 - Go's arithmetic, and that it returns lowest terms, which reading and printing rely on.
