@@ -306,3 +306,15 @@ test "a bad sheet is refused before anyone is graded" with scenarios {
     expect run_command("grade absent") == refused("\"absent\": no such file or folder")
   })
 }
+
+test "a heading with a typo doesn't misgrade those below it" with scenarios {
+  above = "spins 1/2 1/2\nstate 1 1\nAda: |1/2,1/2>\n"
+  heading = each("Problem 2: state 1 -1", "Stat: 1 -1")
+  reason = "this looks like a heading, so write `spins J1 J2` or `state J M`"
+  with_tool(() => {
+    expect run_command("grade -", input: "{above}{heading}\nAda: |-1/2,-1/2>\n")
+      == refused("line 4: {reason}")
+    expect run_command("grade -", input: "{above}\nSpns: 1 1\nstate 1 1\nAda: (|1,0> - |0,1>)/√2\n")
+      == refused("line 5: {reason}")
+  })
+}
