@@ -130,10 +130,52 @@ test "a heading that's slightly off refuses the sheet at its line" (seed: u64) {
     == "{lines.size + 1}: this looks like a heading, so write `spins J1 J2` or `state J M`"
 }
 
-test "an answer alone never makes a line a heading" (answer: Text) {
-  line = each(answer.replace("\n", " "), "1 0", "the state is 1/2")
-  expect parse("spins 0 0\nstate 0 0\nSpinelli: {line}")
-    == [problem("0 0 0 0", [("Spinelli", line.trim())])]
+test "a heading that keeps its numbers refuses the sheet, whatever its words" (
+  seed: u64,
+  first: Half,
+  second: Half,
+) {
+  var rng = random.new(seed)
+  (lines, _) = any_sheet(edit rng)
+
+  name = written.pick(edit rng, ["Stat", "Spns", "Sate", "Problem 2", "(b)", "J M", "Zustand"])
+  gap = written.pick(edit rng, ["", " ", " state ", " now try: spins "])
+  numbers = written.pick(edit rng, ["{first} {second}", "{first.twice}/2  {second.twice}/2 "])
+  at = rng.below(lines.size + 1)
+  var mistyped = lines
+  mistyped.insert(at, written.pasted(edit rng, "{name}:{gap}{numbers}"))
+  expect complaint(mistyped.join("\n"))
+    == "{at + 1}: this looks like a heading, so write `spins J1 J2` or `state J M`"
+}
+
+const heading_numbers = ["0", "-1", "+3/2", "−.5", "1000000000"]
+const other_words = ["", "0.707", "1/3", "1,", "1:0", "M=0", "1000000001", "√2"]
+
+test "an answer is taken for a heading just if it has no ket and ends in two numbers" {
+  opening = each("", "maybe ", "|1,0> ", "| ")
+  for first in heading_numbers[..] + other_words[..] {
+    for second in heading_numbers[..] + other_words[..] {
+      answer = "{opening}{first} {second}"
+      text = "spins 0 0\nstate 0 0\nStudent 1 : {answer}"
+      if not opening.has('|') and heading_numbers.has(first) and heading_numbers.has(second) {
+        expect complaint(text).starts_with("3: this looks like a heading")
+      } else {
+        expect parse(text) == [problem("0 0 0 0", [("Student 1", answer.trim())])]
+      }
+    }
+  }
+}
+
+test "nothing else in an answer makes a line a heading" (answer: Text) {
+  line = each(answer.replace("\n", " "), "1 0", "1 0 or so", "the state is 1/2")
+  text = "spins 0 0\nstate 0 0\nSpinelli: {line}"
+  seen = pasted.as_seen(line)
+  numbers = seen.words().list().last_items(2).count(word => half.parse(word) is not none)
+  if numbers == 2 and not line.has('|') {
+    expect complaint(text).starts_with("3: this looks like a heading")
+  } else {
+    expect parse(text) == [problem("0 0 0 0", [("Spinelli", line.trim())])]
+  }
 }
 
 test "a name alone doesn't make a line a mistyped heading" {
