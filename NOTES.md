@@ -9,9 +9,6 @@
 - **Must the fractions stay inside Go?** SPEC.md has math/big "holding" them. It does every sum,
   product, quotient and root of a derivation, but each result is copied back, so that it can be
   checked and compared by proved code.
-- **Should a line such as `Stat: 1 0` or `Problem 2: state 1 0` refuse the sheet?** It's taken for a
-  student's unreadable answer, so those below it are graded against the problem before. Refusing it
-  would let a student who answers `1 0` stop the class from being graded.
 - **May a student's name start with `#`?** `#1042: |1,0>` is a comment, so it's skipped without a
   word. A comment could need a space after its `#` instead.
 - **Are `√1/2` and `+-` ambiguous?** The first is read as 1/2, though a student may mean √(1/2). The
@@ -48,8 +45,10 @@
 - Any other bad line refuses the whole sheet before anyone is graded. So does having no answers.
 - In a sheet, a line whose first word is `spins` or `state`, in any case and with or without a
   colon, is never taken for a student's.
-- A line such as `Next state: 1 0` is taken for a mistyped heading, and refuses the sheet. That's any
-  whose name has the word spin, spins, state or states, and whose answer has a digit but no ket.
+- A line such as `Next state: J=1` is also taken for a mistyped heading, and refuses the sheet. That's
+  any whose name has the word spin, spins, state or states, and whose answer has a digit but no ket.
+- The two numbers that mark a mistyped heading both come after the line's first colon, and only
+  spaces part them from other words. So `Student 1 : 0` and `Ada: 1:0` are unreadable answers.
 - `check` refuses `-h` or `--help` after its numbers, so that no answer gets help's exit code of 0.
   Put `--` before an answer to have it checked whatever it is.
 - The probabilities are for measuring m1 and m2. Outcomes that can't happen aren't listed.

@@ -65,6 +65,12 @@ Eve: rejected
 2 accepted, 3 rejected, 0 unreadable
 ```
 
+A mistyped heading would have those below it graded against the wrong problem. So a `NAME: ANSWER`
+line refuses the sheet if its answer has no `|`, and ends in two words that are numbers that a
+heading could hold. That catches `Stat: 1 -1` and `Problem 2: state 1 -1`, and also a student who
+answers `1 0`, but not one who answers `0.707 0.707`. A heading with a worse typo, such as
+`Stat: 1,-1`, can still pass for a student, and shows only as an unreadable answer.
+
 An answer is a sum of kets, `|m1,m2>`, in any order. It may use whole numbers, decimals, `sqrt` or
 `√`, `*`, `/` and parentheses. A root covers only what comes next, so `√2/3` isn't `√(2/3)`.
 

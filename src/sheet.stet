@@ -84,10 +84,19 @@ fn Reader.read_submission(edit self, line: Str) {
   problem.submissions.push(Submission { student, answer: answer.trim() })
 }
 
-// Whether a line such as "Next state: 1 0" was more likely meant as a heading than as an answer.
+// Whether a line such as "Next state: J=1" or "Stat: 1 0" may have been meant as a heading.
 fn resembles_heading(name: Str, answer: Str) -> Bool {
   if answer.has('|') or not answer.bytes.any(byte => byte.is_digit()) { return false }
+  ends_in_two_numbers(answer) or has_heading_word(name)
+}
 
+fn ends_in_two_numbers(answer: Str) -> Bool {
+  seen = pasted.as_seen(answer)
+  [.., first, second] = seen.words().list() else return false
+  half.parse(first) is not none and half.parse(second) is not none
+}
+
+fn has_heading_word(name: Str) -> Bool {
   seen = pasted.as_seen(name).lower_ascii()
   words = unicode.split_where(seen, char => not unicode.is_letter(char))
   words.any(word => word is "spin" | "spins" | "state" | "states")
