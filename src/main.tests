@@ -318,3 +318,36 @@ test "a heading with a typo doesn't misgrade those below it" with scenarios {
       == refused("line 5: {reason}")
   })
 }
+
+test "a student whose name is a number is graded" with scenarios {
+  input = """
+    # 2 problems were set
+    spins 1/2 1/2
+    state 1 1
+    #1041: |1/2,1/2>
+    #1042: |-1/2,-1/2>
+    #Ada: |1,0>
+    """
+  expected = """
+    For j1 = 1/2 and j2 = 1/2, |J=1, M=1⟩ = |1/2,1/2⟩
+    #1041: accepted
+    #1042: rejected
+      Read as: |-1/2,-1/2⟩
+      Forbidden term: |-1/2,-1/2⟩, because m1 + m2 = -1, but M = 1.
+      Missing term: |1/2,1/2⟩.
+
+    1 accepted, 1 rejected, 0 unreadable
+    """
+  with_tool(() => {
+    expect run_command("grade -", input: input)
+      == CommandResult { ..printed(expected), exit_code: 1 }
+  })
+}
+
+test "a line that starts with # and a digit can be a bad line" with scenarios {
+  input = "spins 1/2 1/2\n#2 singlet\nstate 0 0\nAda: (|1/2,-1/2> - |-1/2,1/2>)/√2\n"
+  with_tool(() => {
+    expect run_command("grade -", input: input)
+      == refused("line 2: expected `spins J1 J2`, `state J M` or `NAME: ANSWER`")
+  })
+}
