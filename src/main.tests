@@ -1,8 +1,11 @@
 // These tests run the real main, with the real Go, on a simulated machine.
+import random
 import server/scenarios { CommandResult, run_command }
+import ./pasted
 import ./plain
 import ./samples
 import ./working
+import ./written
 
 fn with_tool(scene: fn()) { scenarios.run(main, autostart: false, scene) }
 
@@ -349,5 +352,34 @@ test "a line that starts with # and a digit can be a bad line" with scenarios {
   with_tool(() => {
     expect run_command("grade -", input: input)
       == refused("line 2: expected `spins J1 J2`, `state J M` or `NAME: ANSWER`")
+  })
+}
+
+table Line       | text: Str            | is_answer: Bool {
+  blank          | " "                  | false
+  bare_comment   | "#"                  | false
+  spaced_comment | "# 2: |0,0>"         | false
+  struck_out     | "#Ada: |0,0>"        | false
+  struck_number  | "##1042: |0,0>"      | false
+  heading        | "state 0 0"          | false
+  named          | "Ada #2: |0,0>"      | true
+  numbered       | "#1042: |0,0>"       | true
+  indented       | "  #0 (late): |0,0>" | true
+}
+
+test "every line but a blank, a comment or a heading is reported and counted once" (
+  lines: List<Line>,
+  seed: u64,
+) with scenarios {
+  var rng = random.new(seed), input = "spins 0 0\nstate 0 0\nFirst: |0,0>\n"
+  for line in lines { input.add("{written.pasted(edit rng, line.text)}\n") }
+  answers = lines.filter(line => line.is_answer)
+  names = ["First"] + answers.map(line => "{line.text.cut(':').0.trim()}")
+
+  with_tool(() => {
+    report = run_command("grade -", input: input).stdout.lines()
+    graded = report.filter_map(line => line.strip_suffix(": accepted"))
+    expect graded.map(name => "{pasted.as_seen(name).trim()}") == names
+    expect report.last() == "{names.size} accepted, 0 rejected, 0 unreadable"
   })
 }

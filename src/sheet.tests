@@ -110,6 +110,19 @@ test "each answer belongs to the headings that can be seen above it" (seed: u64)
   expect parse(lines.join(each("\n", "\r\n"))) == problems
 }
 
+test "however a name starts, its line is a comment or is read just once" {
+  chars =
+    List.filled_by(95, at => "{Char(u8(32 + at))}").filter(char => char != ":") + ["é", "٣", "²"]
+  first = each(chars)
+  for second in chars {
+    name = "{first}{second}7".trim()
+    is_comment = name.starts_with("#") and not "0123456789".has(name[1])
+    between = if is_comment { List<(Str, Str)>() } else { [(name, "y")] }
+    expect parse("spins 0 0\nstate 0 0\nAda: x\n{first}{second}7: y\nBen: z")
+      == [problem("0 0 0 0", [("Ada", "x")] + between + [("Ben", "z")])]
+  }
+}
+
 test "a mistyped heading isn't taken for a student" {
   expect complaint("spins 1 0\nstate 1 1\nStates: 1 -1\nBen: |-1,0>")
     == "3: this looks like a heading, so write `spins J1 J2` or `state J M`"
