@@ -9,8 +9,6 @@
 - **Must the fractions stay inside Go?** SPEC.md has math/big "holding" them. It does every sum,
   product, quotient and root of a derivation, but each result is copied back, so that it can be
   checked and compared by proved code.
-- **May a student's name start with `#`?** `#1042: |1,0>` is a comment, so it's skipped without a
-  word. A comment could need a space after its `#` instead.
 - **Are `√1/2` and `+-` ambiguous?** The first is read as 1/2, though a student may mean √(1/2). The
   second is read as a minus, so it can be accepted from one who meant ±. Both could be unreadable.
 - **Should more right answers be read?** These are unreadable: one with an overall phase of `i`, one
@@ -26,6 +24,8 @@
 4. An answer with only some signs reversed is rejected, and is told that its relative signs are wrong.
 5. A rejected answer is always told why, and is never blamed for a mistake that it didn't make.
 6. An impossible combination of spins is refused with a true reason. A possible one isn't refused.
+7. Every line of a graded sheet is blank, a comment, a heading or an answer that's reported and
+   counted once.
 
 ## Other rules
 - A decimal is taken exactly as it's written, so 0.707 for √(1/2) is rejected as wrong scaling.

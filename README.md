@@ -35,7 +35,9 @@ spins: J = 1 is impossible: it must differ from j1 + j2 = 3/2 by a whole number
 
 ## Checking answers
 A sheet has `spins J1 J2` lines, `state J M` lines and `NAME: ANSWER` lines. Each answer belongs to
-the spins and the state above it. A line that starts with `#` is a comment.
+the spins and the state above it. A line that starts with `#` is a comment, unless a digit from 0 to 9
+follows at once. So `# 2` and `#Ada: |1,0>` are comments, `#1042: |1,0>` is the answer of student
+`#1042`, and `#2 singlet` is a bad line, which refuses the sheet.
 
 ```console
 $ tmp/spins grade - <<'END'

@@ -1,7 +1,8 @@
 // These tests run the real main, with the real Go, on a simulated machine.
+import printf
 import random
+import unicode
 import server/scenarios { CommandResult, run_command }
-import ./pasted
 import ./plain
 import ./samples
 import ./working
@@ -372,14 +373,17 @@ test "every line but a blank, a comment or a heading is reported and counted onc
   seed: u64,
 ) with scenarios {
   var rng = random.new(seed), input = "spins 0 0\nstate 0 0\nFirst: |0,0>\n"
-  for line in lines { input.add("{written.pasted(edit rng, line.text)}\n") }
-  answers = lines.filter(line => line.is_answer)
-  names = ["First"] + answers.map(line => "{line.text.cut(':').0.trim()}")
+  var names: List<Text> = ["First"]
+  for line in lines {
+    text = written.pasted(edit rng, line.text)
+    input.add("{text}\n")
+    (name, _) = text.trim_prefix("\u{feff}").cut(':')
+    if line.is_answer { names.push(printf.replace_control_chars(unicode.trim(name))) }
+  }
 
   with_tool(() => {
     report = run_command("grade -", input: input).stdout.lines()
-    graded = report.filter_map(line => line.strip_suffix(": accepted"))
-    expect graded.map(name => "{pasted.as_seen(name).trim()}") == names
+    expect report.filter_map(line => line.strip_suffix(": accepted")).join("\n") == names.join("\n")
     expect report.last() == "{names.size} accepted, 0 rejected, 0 unreadable"
   })
 }

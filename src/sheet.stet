@@ -42,7 +42,7 @@ pub fn parse(text: Str) -> List<Problem> {
 
 fn Reader.read_line(edit self, line: Str) {
   seen = pasted.as_seen(line)
-  if seen.is_blank() or seen.trim().starts_with("#") { return }
+  if seen.is_blank() or is_comment(seen) { return }
 
   // If "State: 1 0" were taken for a student, the answers below it would get the wrong problem.
   heading = seen.lower_ascii().replace(":", " ")
@@ -61,6 +61,12 @@ fn Reader.read_line(edit self, line: Str) {
     }
     else => @read_submission(line)
   }
+}
+
+// "#1042" isn't one, since it may be a student's number.
+fn is_comment(seen: Str) -> Bool {
+  rest = seen.trim().strip_prefix("#") else return false
+  rest.get(0) is not some('0'..='9')
 }
 
 fn Reader.read_submission(edit self, line: Str) {
