@@ -387,3 +387,41 @@ test "every line but a blank, a comment or a heading is reported and counted onc
     expect report.last() == "{names.size} accepted, 0 rejected, 0 unreadable"
   })
 }
+
+fn unreadable(state: Str, character: Int, reason: Str) -> CommandResult {
+  verdict = "Answer: unreadable at character {character} of the answer: {reason}"
+  CommandResult { ..printed("{state}\n{verdict}"), exit_code: 1 }
+}
+
+const singlet = "|J=0, M=0⟩ = √(1/2) |1/2,-1/2⟩ - √(1/2) |-1/2,1/2⟩"
+
+test "+- doesn't earn the mark" with scenarios {
+  with_tool(() => {
+    expect run_command("check 1/2 1/2 0 0 '√(1/2)|1/2,-1/2> +- √(1/2)|-1/2,1/2>'")
+      == unreadable(singlet, 18, "+- is ambiguous, so write + or -")
+  })
+}
+
+test "grade goes on past an ambiguous answer" with scenarios {
+  input = """
+    spins 1/2 1/2
+    state 0 0
+    Ada: √2/2|1/2,-1/2> + -√1/√2|-1/2,1/2>
+    Ben: (|1/2,-1/2>+−|-1/2,1/2>)/√2
+    Cy: 0.707 0.707
+    Dee: √2*sqrt(1)/2*(|1/2,-1/2> - |-1/2,1/2>)
+    """
+  expected = """
+    For j1 = 1/2 and j2 = 1/2, {singlet}
+    Ada: accepted
+    Ben: unreadable at character 12 of the answer: +- is ambiguous, so write + or -
+    Cy: unreadable at character 7 of the answer: expected +, - or the end of the answer
+    Dee: accepted
+
+    2 accepted, 0 rejected, 2 unreadable
+    """
+  with_tool(() => {
+    expect run_command("grade -", input: input)
+      == CommandResult { ..printed(expected), exit_code: 1 }
+  })
+}
