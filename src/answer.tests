@@ -77,12 +77,15 @@ fn misreading(text: Str, meaning: List<Surd>?) -> Text? {
   if is_right { none } else { "{text} is read as {found.format()}" }
 }
 
+// Rewrites whatever is ambiguous in a generated answer, to say what was meant.
+fn clarified(text: Str) -> Text { text.replace("+-", "+ -").replace("+−", "+ −") }
+
 test "an answer means what school algebra says" (seed: u64) {
   var rng = random.new(seed)
   for depth in 1..=5 {
     for _ in 0..4 {
       answer = written.any_answer(edit rng, depth)
-      expect misreading(answer.text, answer.values) is none
+      expect misreading(clarified(answer.text), answer.values) is none
     }
   }
 }
@@ -90,7 +93,47 @@ test "an answer means what school algebra says" (seed: u64) {
 test "a pasted answer means what it looks like" (seed: u64) {
   var rng = random.new(seed)
   answer = written.any_answer(edit rng, 3)
-  expect misreading(written.pasted(edit rng, answer.text), answer.values) is none
+  expect misreading(written.pasted(edit rng, clarified(answer.text)), answer.values) is none
+}
+
+const plus_minus = "+- is ambiguous, so write + or -"
+
+// Returns the problem with a generated answer, by searching its text. Its kets have no +-.
+fn first_ambiguity(text: Str) -> Text {
+  chars = text.replace("−", "-").char_list()
+  for at in 0..chars.size {
+    if chars[at..] is ['+', '-', ..] { return "{at + 1}: {plus_minus}" }
+  }
+
+  "none"
+}
+
+test "a well-formed answer is unreadable just at its first ambiguity" (seed: u64) {
+  var rng = random.new(seed)
+  for depth in 1..=5 {
+    for _ in 0..4 {
+      answer = written.any_answer(edit rng, depth)
+      found = problem(written.pasted(edit rng, answer.text))
+
+      // Unlike roots may be met first.
+      expect found == first_ambiguity(answer.text)
+        or (answer.values is none and found.ends_with("don't add to a single root"))
+    }
+  }
+}
+
+test "+- is ambiguous wherever it's put outside a ket" {
+  tokens = "- ( 2 * √ ( 1 / 2 ) |+1,-1> + sqrt 3 |0,0> - |-1,1> ) / 2".words().list()
+  at = each(0..=tokens.size)
+  before = tokens[..at].join(each("", " "))
+  expect problem(before + each("+-", "+−", "+\u{200b}-") + tokens[at..].join(""))
+    == "{before.char_count() + 1}: {plus_minus}"
+}
+
+test "+- isn't blamed inside a ket, or after another mistake" {
+  expect problem("|+-1,0>") == "2: m {half.requirement}"
+  expect problem("|0, +-1>") == "5: m {half.requirement}"
+  expect problem("|0,0>/0 +- |1,1>") == "6: can't divide by zero"
 }
 
 test "what's printed reads back" (terms: List<(Ket, Int, u16)>) {
