@@ -9,8 +9,7 @@
 - **Must the fractions stay inside Go?** SPEC.md has math/big "holding" them. It does every sum,
   product, quotient and root of a derivation, but each result is copied back, so that it can be
   checked and compared by proved code.
-- **Are `√1/2` and `+-` ambiguous?** The first is read as 1/2, though a student may mean √(1/2). The
-  second is read as a minus, so it can be accepted from one who meant ±. Both could be unreadable.
+- **Is `√1/2` ambiguous?** It's read as 1/2, though a student may mean √(1/2).
 - **Should more right answers be read?** These are unreadable: one with an overall phase of `i`, one
   with a sum in a coefficient, such as `√(1 - 1/3)`, one that starts `|1,0> =`, and one whose unlike
   roots only cancel later, such as `√3|0,0> + |0,0> - √3|0,0>`.
@@ -26,6 +25,8 @@
 6. An impossible combination of spins is refused with a true reason. A possible one isn't refused.
 7. Every line of a graded sheet is blank, a comment, a heading or an answer that's reported and
    counted once.
+8. An ambiguous answer is neither accepted nor rejected, whatever was meant by it, and the rest of
+   the class is still graded.
 
 ## Other rules
 - A decimal is taken exactly as it's written, so 0.707 for √(1/2) is rejected as wrong scaling.
@@ -33,6 +34,8 @@
   refused.
 - Coefficients are real. An answer with a phase such as `i` is unreadable.
 - An answer that could mean two things, such as `1/2√3` or `1 1/2`, is unreadable, and isn't guessed at.
+- An answer is read from left to right, and is told of just the first mistake that's met. So
+  `|0,0>/0 +- |1,1>` is told that it divides by zero.
 - An answer that's nested 200 levels deep or more is unreadable.
 - A repeated ket is collected, from left to right. If its coefficients don't add to a single root,
   the answer is unreadable. A term whose coefficient is zero is ignored.

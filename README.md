@@ -76,6 +76,9 @@ answers `1 0`, but not one who answers `0.707 0.707`. A heading with a worse typ
 An answer is a sum of kets, `|m1,m2>`, in any order. It may use whole numbers, decimals, `sqrt` or
 `√`, `*`, `/` and parentheses. A root covers only what comes next, so `√2/3` isn't `√(2/3)`.
 
+Outside a ket, a plus that's followed at once by a minus makes the answer unreadable, since `+-` may
+stand for ±. With a space between them, `+ -` is a minus.
+
 Work grows quickly with the spins. `measure 100 100 100 0` takes about a second, and
 `measure 500 500 500 0` about a minute.
 

@@ -118,7 +118,8 @@ fn parse_ket(edit input: Scanner) -> Expansion {
 }
 
 fn parse_projection(edit input: Scanner) -> Half {
-  at = next_offset(edit input)
+  _ = input.skip_to_token()
+  at = input.offset()
   half.parse(input.eat_while(projection_bytes)) else fail input.error_at(at, "m {half.requirement}")
 }
 
@@ -153,8 +154,10 @@ fn Value.times(self, factor: Root) -> Value {
 
 fn is_at_sign(edit input: Scanner) -> Bool { input.skip_to_token() is some('+' | '-') }
 
-// Skips any spaces, and returns where the next token starts.
+// Skips any spaces, and returns where the next token outside a ket starts. No token may be `+-`,
+// which could stand for ±.
 fn next_offset(edit input: Scanner) -> Size {
   _ = input.skip_to_token()
+  if input.rest.starts_with("+-") { fail input.error("+- is ambiguous, so write + or -") }
   input.offset()
 }
