@@ -402,6 +402,24 @@ test "+- doesn't earn the mark" with scenarios {
   })
 }
 
+test "√1/2 isn't blamed for its scaling" with scenarios {
+  reason = "√1/b is ambiguous, so write √(1/b)"
+  halves = "√1/2|1/2,-1/2> - √1/2|-1/2,1/2>"
+  doublet = "|J=1/2, M=1/2⟩ = √(2/3) |1,-1/2⟩ - √(1/3) |0,1/2⟩"
+  input = "spins 1/2 1/2\nstate 0 0\nAda: {halves}\nBen: (|1/2,-1/2> - |-1/2,1/2>)/√2"
+  with_tool(() => {
+    expect run_command("check 1/2 1/2 0 0 '{halves}'") == unreadable(singlet, 1, reason)
+    expect run_command("check 1 1/2 1/2 1/2 '√2/3|1,-1/2> - sqrt 1 / 3|0,1/2>'")
+      == unreadable(doublet, 16, reason)
+    expect run_command("grade -", input: input).stdout.lines()[1..] == [
+      "Ada: unreadable at character 1 of the answer: {reason}",
+      "Ben: accepted",
+      "",
+      "1 accepted, 0 rejected, 1 unreadable",
+    ]
+  })
+}
+
 test "grade goes on past an ambiguous answer" with scenarios {
   input = """
     spins 1/2 1/2
