@@ -78,7 +78,18 @@ fn misreading(text: Str, meaning: List<Surd>?) -> Text? {
 }
 
 // Rewrites whatever is ambiguous in a generated answer, to say what was meant.
-fn clarified(text: Str) -> Text { text.replace("+-", "+ -").replace("+−", "+ −") }
+fn clarified(text: Str) -> Text {
+  var clear = text.replace("+-", "+ -").replace("+−", "+ −")
+  for root in ["√", "sqrt", "sqrt "] {
+    for over in ["/", " / "] {
+      for digit in 0..=9 {
+        clear = clear.replace("{root}1{over}{digit}", "{root}(1){over}{digit}")
+      }
+    }
+  }
+
+  clear
+}
 
 test "an answer means what school algebra says" (seed: u64) {
   var rng = random.new(seed)
@@ -97,12 +108,18 @@ test "a pasted answer means what it looks like" (seed: u64) {
 }
 
 const plus_minus = "+- is ambiguous, so write + or -"
+const root_of_one = "√1/b is ambiguous, so write √(1/b)"
 
 // Returns the problem with a generated answer, by searching its text. Its kets have no +-.
 fn first_ambiguity(text: Str) -> Text {
   chars = text.replace("−", "-").char_list()
   for at in 0..chars.size {
     if chars[at..] is ['+', '-', ..] { return "{at + 1}: {plus_minus}" }
+    if chars[at] is not '√' | 's' { continue }
+
+    rest = chars[at..].filter(char => char != ' ')
+    under = if rest[0] == '√' { rest[1..] } else { rest["sqrt".size..] }
+    if under is ['1', '/', '0'..='9', ..] { return "{at + 1}: {root_of_one}" }
   }
 
   "none"
@@ -134,6 +151,31 @@ test "+- isn't blamed inside a ket, or after another mistake" {
   expect problem("|+-1,0>") == "2: m {half.requirement}"
   expect problem("|0, +-1>") == "5: m {half.requirement}"
   expect problem("|0,0>/0 +- |1,1>") == "6: can't divide by zero"
+}
+
+test "a root before a slash is ambiguous just if it's of a bare 1, and a digit follows" {
+  (under, square) = each(("1", 1), ("(1)", 1), ("1.0", 1), ("01", 1), ("2", 2), ("11", 11))
+  (divisor, times) = each(("2", 4), ("10", 100), ("3.0", 9), ("(2)", 4), ("√2", 2), ("sqrt3", 3))
+  for root in ["√", "sqrt"] {
+    for gaps in 0..8 {
+      gap = [1, 2, 4].map(bit => if gaps & bit == 0 { "" } else { " \u{a0}" })
+      text = "|0,0> {root}{gap[0]}{under}{gap[1]}/{gap[2]}{divisor}"
+      if under == "1" and divisor[0].is_digit() {
+        expect problem(text) == "7: {root_of_one}"
+      } else {
+        expect parse(text) == sum_of([("0 0", square, times)])
+      }
+    }
+  }
+}
+
+test "√1/b is reported at its own root, wherever that is" {
+  expect problem(each("1/√1/2|0,0>", "(-√1/2)|0,0>", "2√√1/4|0,0>", "2 √1/0|0,0>"))
+    == "3: {root_of_one}"
+}
+
+test "a root of 1 is read if no digit is its divisor" {
+  expect parse(each("√1|0,0>", "√1/.5|0,0>/2", "(√1)/2*2|0,0>")) == sum_of([("0 0", 1, 1)])
 }
 
 test "what's printed reads back" (terms: List<(Ket, Int, u16)>) {
