@@ -9,7 +9,6 @@
 - **Must the fractions stay inside Go?** SPEC.md has math/big "holding" them. It does every sum,
   product, quotient and root of a derivation, but each result is copied back, so that it can be
   checked and compared by proved code.
-- **Is `√1/2` ambiguous?** It's read as 1/2, though a student may mean √(1/2).
 - **Should more right answers be read?** These are unreadable: one with an overall phase of `i`, one
   with a sum in a coefficient, such as `√(1 - 1/3)`, one that starts `|1,0> =`, and one whose unlike
   roots only cancel later, such as `√3|0,0> + |0,0> - √3|0,0>`.

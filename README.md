@@ -74,10 +74,14 @@ answers `1 0`, but not one who answers `0.707 0.707`. A heading with a worse typ
 `Stat: 1,-1`, can still pass for a student, and shows only as an unreadable answer.
 
 An answer is a sum of kets, `|m1,m2>`, in any order. It may use whole numbers, decimals, `sqrt` or
-`√`, `*`, `/` and parentheses. A root covers only what comes next, so `√2/3` isn't `√(2/3)`.
+`√`, `*`, `/` and parentheses. A root covers only what comes next, so `√2/3` is always a third of √2,
+even if the student meant `√(2/3)`.
 
-Outside a ket, a plus that's followed at once by a minus makes the answer unreadable, since `+-` may
-stand for ±. With a space between them, `+ -` is a minus.
+These are ambiguous, and make an answer unreadable, so it's neither accepted nor rejected:
+- Outside a ket, a plus that's followed at once by a minus, since `+-` may stand for ±. With a space
+  between them, `+ -` is a minus.
+- `√` or `sqrt`, then just `1` with no parentheses, then `/` and a digit, with or without spaces,
+  since `√1/2` may stand for `√(1/2)`. `√2/2`, `√11/6`, `sqrt(1)/2` and `√1/√2` are read as written.
 
 Work grows quickly with the spins. `measure 100 100 100 0` takes about a second, and
 `measure 500 500 500 0` about a minute.

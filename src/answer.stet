@@ -96,6 +96,10 @@ fn parse_factor(edit input: Scanner) -> Value {
   }
 
   if input.eat("√") or input.eat("sqrt") {
+    if starts_one_over_digit(input.rest) {
+      fail input.error_at(at, "√1/b is ambiguous, so write √(1/b)")
+    }
+
     return square_root(parse_factor(edit input))
       else fail input.error_at(at, "what's under a root must be a fraction that isn't negative")
   }
@@ -103,6 +107,12 @@ fn parse_factor(edit input: Scanner) -> Value {
   number = parse_decimal(input.eat_while(number_bytes))
     else fail input.error_at(at, "expected a number, a square root or a ket")
   :number(Root.from_rational(number))
+}
+
+// Nobody needs the root of 1, so one who writes √1/2 more likely means √(1/2).
+fn starts_one_over_digit(rest: Str) -> Bool {
+  var ahead = scan.new(rest)
+  ahead.eat_token("1") and ahead.eat_token("/") and ahead.skip_to_token() is some('0'..='9')
 }
 
 // Reads what follows a ket's opening bar.
