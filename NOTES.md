@@ -1,19 +1,7 @@
 # Notes
 
 ## Open questions
-- **Which sign convention does the course use?** SPEC.md names none, so this uses Condon and
-  Shortley's, as most tables do. Another would only change a state's overall sign, and so no grade.
-- **How is the top of each ladder found?** Lowering never changes J, so it can't reach |J, M=J⟩.
-  That state is solved from J₊|J, J⟩ = 0. Some books use orthogonality to every higher J, which
-  gives the same state by a longer road.
-- **Must the fractions stay inside Go?** SPEC.md has math/big "holding" them. It does every sum,
-  product, quotient and root of a derivation, but each result is copied back, so that it can be
-  checked and compared by proved code.
-- **Should more right answers be read?** These are unreadable: one with an overall phase of `i`, one
-  with a sum in a coefficient, such as `√(1 - 1/3)`, one that starts `|1,0> =`, and one whose unlike
-  roots only cancel later, such as `√3|0,0> + |0,0> - √3|0,0>`.
-- **Should there be a limit on work?** There's none. Spins near a billion can take hours, and an
-  answer of 100 kB that's built to be slow can hold up a sheet for minutes.
+None.
 
 ## Rules that must always hold
 1. The squared coefficients of every derived state add to exactly one.
@@ -25,19 +13,25 @@
 7. Every line of a graded sheet is blank, a comment, a heading or an answer that's reported and
    counted once.
 8. An ambiguous answer is neither accepted nor rejected, whatever was meant by it, and the rest of
-   the class is still graded.
+   the class is still graded. Rules 3 and 4 are about answers that can be read.
 
 ## Other rules
+- Signs follow Condon and Shortley's convention.
+- The top of each ladder is solved from J₊|J, J⟩ = 0, since lowering can't reach it.
+- Go does a derivation's arithmetic, and each fraction is copied back for proved code to check.
+- There's no limit on work. Spins near a billion can take hours, and an answer of 100 kB that's built
+  to be slow can hold up a sheet for minutes.
 - A decimal is taken exactly as it's written, so 0.707 for √(1/2) is rejected as wrong scaling.
 - A spin or a projection is written as a whole number, a decimal or a fraction over 2, so `6/4` is
   refused.
 - Coefficients are real. An answer with a phase such as `i` is unreadable.
+- An answer with a sum in a coefficient, such as `√(1 - 1/3)`, or a leading `|1,0> =` is unreadable.
 - An answer that could mean two things, such as `1/2√3` or `1 1/2`, is unreadable, and isn't guessed at.
 - An answer is read from left to right, and is told of just the first mistake that's met. So
   `|0,0>/0 +- |1,1>` is told that it divides by zero.
 - An answer that's nested 200 levels deep or more is unreadable.
 - A repeated ket is collected, from left to right. If its coefficients don't add to a single root,
-  the answer is unreadable. A term whose coefficient is zero is ignored.
+  the answer is unreadable, even if they'd cancel later. A term whose coefficient is zero is ignored.
 - A ket that obeys the selection rules, but whose true coefficient is zero, is a forbidden term.
 - An answer with forbidden or missing terms isn't also blamed for its overall scale, if its own
   squares add to one.

@@ -128,7 +128,9 @@ too, after Go has reduced it.
 - How states, working and probabilities are printed. Every line of `derive` is compared with one
   that's made from Racah's formula, for every state of spins up to 5/2, and a few up to 7.
 - What a written answer means, on generated answers whose exact values are worked out separately.
-- Reading a sheet: which lines are answers, and whose and for which problem they are.
+  Which answers are ambiguous is tested on those too.
+- Reading a sheet: which lines are comments, mistyped headings or answers, and whose and for which
+  problem the answers are.
 - The way from the command line to each command, and from the code that it chooses to the exit.
 - The words of refusals and of feedback, against plain models, for small spins and for over a
   thousand answers to one problem. Whole sheets are generated and graded too.
