@@ -1,7 +1,9 @@
 # Notes
 
 ## Open questions
-None.
+- **Should a colon part the words of a mistyped heading?** It does in a true heading, but here only
+  spaces do, so `Problem 2: state:1 -1` still passes for a student. If colons did, an answer such as
+  `1:1` would refuse the sheet.
 
 ## Rules that must always hold
 1. The squared coefficients of every derived state add to exactly one.
@@ -43,8 +45,8 @@ None.
   colon, is never taken for a student's.
 - A line such as `Next state: J=1` is also taken for a mistyped heading, and refuses the sheet. That's
   any whose name has the word spin, spins, state or states, and whose answer has a digit but no ket.
-- The two numbers that mark a mistyped heading both come after the line's first colon, and only
-  spaces part them from other words. So `Student 1 : 0` and `Ada: 1:0` are unreadable answers.
+- The two numbers that mark a mistyped heading both come after the line's first colon, so
+  `Student 1 : 0` is just an unreadable answer.
 - `check` refuses `-h` or `--help` after its numbers, so that no answer gets help's exit code of 0.
   Put `--` before an answer to have it checked whatever it is.
 - The probabilities are for measuring m1 and m2. Outcomes that can't happen aren't listed.
