@@ -1,21 +1,27 @@
 # Notes
 
 ## Open questions
-- **Should a colon part the words of a mistyped heading?** It does in a true heading, but here only
-  spaces do, so `Problem 2: state:1 -1` still passes for a student. If colons did, an answer such as
-  `1:1` would refuse the sheet.
+- **Should every refusal that lists a sheet's headings list `product M1 M2` too?** An input without
+  the word product has to keep its output, apart from "usage messages", and these weren't taken to
+  be such. So only a mistyped heading that has the word product or products is told of it.
 
 ## Rules that must always hold
 1. The squared coefficients of every derived state add to exactly one.
 2. Every derived coefficient is the true Clebsch-Gordan coefficient, with nothing rounded.
-3. The right answer is accepted, and so is the one with every sign reversed. Nothing else is.
+3. In either kind of problem, the right answer is accepted, and so is the one with every sign
+   reversed. Nothing else is.
 4. An answer with only some signs reversed is rejected, and is told that its relative signs are wrong.
-5. A rejected answer is always told why, and is never blamed for a mistake that it didn't make.
-6. An impossible combination of spins is refused with a true reason. A possible one isn't refused.
+5. A rejected answer is always told why, and every reason is true of it and of its own problem.
+6. An impossible combination of spins or projections is refused with a true reason. A possible one
+   isn't refused.
 7. Every line of a graded sheet is blank, a comment, a heading or an answer that's reported and
    counted once.
 8. An ambiguous answer is neither accepted nor rejected, whatever was meant by it, and the rest of
    the class is still graded. Rules 3 and 4 are about answers that can be read.
+9. Each coefficient of a product state is exactly the one, sign included, that its ket has in that
+   combined state, and their squares add to exactly one.
+10. An answer is told that its signs suit the spins in the other order just if it's rejected, and is
+    exactly the product state of the exchanged spins, or that with every sign reversed.
 
 ## Other rules
 - Signs follow Condon and Shortley's convention.
@@ -34,6 +40,8 @@
 - An answer that's nested 200 levels deep or more is unreadable.
 - A repeated ket is collected, from left to right. If its coefficients don't add to a single root,
   the answer is unreadable, even if they'd cancel later. A term whose coefficient is zero is ignored.
+- In a named ket, each name may be in either case, so `|J=1, m=0>` is read. Spaces may surround a
+  name, `=` or a number, but as in any ket they can't split a number, so `M = - 1` is unreadable.
 - A ket that obeys the selection rules, but whose true coefficient is zero, is a forbidden term.
 - An answer with forbidden or missing terms isn't also blamed for its overall scale, if its own
   squares add to one.
@@ -41,12 +49,16 @@
   character is ignored, and isn't counted in a mistake's position.
 - An unreadable answer is counted apart from the rejected ones, and the rest are still graded.
 - Any other bad line refuses the whole sheet before anyone is graded. So does having no answers.
-- In a sheet, a line whose first word is `spins` or `state`, in any case and with or without a
-  colon, is never taken for a student's.
+- In a sheet, a line whose first word is `spins`, `state` or `product`, in any case and with or
+  without a colon, is never taken for a student's.
 - A line such as `Next state: J=1` is also taken for a mistyped heading, and refuses the sheet. That's
-  any whose name has the word spin, spins, state or states, and whose answer has a digit but no ket.
+  any whose name has the word spin, spins, state, states, product or products, and whose answer has
+  a digit but no ket.
+- A colon doesn't part the words of a mistyped heading, so `Problem 2: state:1 -1` passes for a
+  student.
 - The two numbers that mark a mistyped heading both come after the line's first colon, so
   `Student 1 : 0` is just an unreadable answer.
-- `check` refuses `-h` or `--help` after its numbers, so that no answer gets help's exit code of 0.
-  Put `--` before an answer to have it checked whatever it is.
-- The probabilities are for measuring m1 and m2. Outcomes that can't happen aren't listed.
+- `check` and `check-product` refuse `-h` or `--help` after their numbers, so that no answer gets
+  help's exit code of 0. Put `--` before an answer to have it checked whatever it is.
+- A combined state's probabilities are for measuring m1 and m2, and a product state's are for
+  measuring J. Outcomes that can't happen aren't listed.
