@@ -14,6 +14,14 @@ pub type Label {
 }
   claim can_add_to(@spins, @total) and is_projection_of(@total, @projection)
 
+// The name of a product state that exists, |m1, m2⟩.
+pub type ProductLabel {
+  pub readonly spins: Spins,
+  pub readonly first: Half,
+  pub readonly second: Half,
+}
+  claim is_projection_of(@spins.first, @first) and is_projection_of(@spins.second, @second)
+
 // A product state, |m1, m2⟩. It may be one that a student made up.
 pub data Ket { first: Half, second: Half }
 
@@ -40,6 +48,8 @@ pub type Refusal =
   | total_out_of_step(total: Half, highest: Half)
   | projection_too_large(projection: Half, total: Half)
   | projection_out_of_step(projection: Half, total: Half)
+  | m_too_large(index: Int, m: Half, spin: Half)  // The index is 1 for m1, and 2 for m2.
+  | m_out_of_step(index: Int, m: Half, spin: Half)
 
 pub fn Refusal.reason(self) -> Text {
   match self {
@@ -55,6 +65,10 @@ pub fn Refusal.reason(self) -> Text {
       "M = {projection} is impossible: |M| can't exceed J = {total}"
     :projection_out_of_step(projection, total) =>
       "M = {projection} is impossible: it must differ from J = {total} by a whole number"
+    :m_too_large(index, m, spin) =>
+      "m{index} = {m} is impossible: |m{index}| can't exceed j{index} = {spin}"
+    :m_out_of_step(index, m, spin) =>
+      "m{index} = {m} is impossible: it must differ from j{index} = {spin} by a whole number"
   }
 }
 
@@ -109,8 +123,9 @@ pub fn Label.new(spins: Spins, total: Half, projection: Half) -> Label {
     quoted == projection and limit == total and (total.twice - projection.twice) % 2 != 0
   }
 
-  // The spins are known to be good, so they're never blamed.
+  // The spins are known to be good, so they're never blamed, and nor is an m1 or an m2.
   claim not fails Refusal.negative_spin(_) and not fails Refusal.too_large
+  claim not fails Refusal.m_too_large(_, _, _) and not fails Refusal.m_out_of_step(_, _, _)
 
   (lowest, highest) = (spins.lowest_total(), spins.highest_total())
   if total.twice > highest.twice { fail Refusal.total_too_high(total, highest) }
@@ -130,6 +145,40 @@ pub fn Label.lowered(self) -> Label {
   require @projection != @total.negated()
 
   Label { ..self, projection: @projection.plus(-1) }
+}
+
+pub fn ProductLabel.new(spins: Spins, first: Half, second: Half) -> ProductLabel {
+  claim succeeds
+    == (is_projection_of(spins.first, first) and is_projection_of(spins.second, second))
+  claim if succeeds {
+    result.spins == spins and result.first == first and result.second == second
+  }
+
+  // The first rule that's broken is blamed, and the numbers that are quoted are the right ones.
+  spec culprit = if is_projection_of(spins.first, first) {
+    (2, second, spins.second)
+  } else {
+    (1, first, spins.first)
+  }
+
+  claim if fails Refusal(refusal) {
+    match refusal {
+      :m_too_large(index, m, spin) => (index, m, spin) == culprit and m.twice.abs() > spin.twice
+      :m_out_of_step(index, m, spin) => (index, m, spin) == culprit
+        and m.twice.abs() <= spin.twice
+        and (spin.twice - m.twice) % 2 != 0
+      else => false
+    }
+  }
+
+  check_projection(1, first, spins.first)
+  check_projection(2, second, spins.second)
+  ProductLabel { spins, first, second }
+}
+
+fn check_projection(index: Int, m: Half, spin: Half) {
+  if m.twice.abs() > spin.twice { fail Refusal.m_too_large(index, m, spin) }
+  if m.is_whole() != spin.is_whole() { fail Refusal.m_out_of_step(index, m, spin) }
 }
 
 // The selection rule that keeps a ket out of a state.

@@ -73,3 +73,19 @@ test "a ket is excluded by the rule that it breaks" {
   expect label.exclusion(samples.ket(each("-1 3/2", "1 0"))) == :no_such_second
   expect label.exclusion(samples.ket("1 1/2")) == :wrong_sum
 }
+
+fn product_refusal(numbers: Str) -> Text {
+  _ = samples.product_label(numbers) catch e { return e.reason() }
+  "allowed"
+}
+
+test "an impossible product state is refused for its spins, then m1, then m2" {
+  expect product_refusal("1 -1 2 2") == "a spin of -1 is impossible: a spin can't be negative"
+  expect product_refusal("1 1/2 3/2 0") == "m1 = 3/2 is impossible: |m1| can't exceed j1 = 1"
+  expect product_refusal("1 1/2 1/2 5/2")
+    == "m1 = 1/2 is impossible: it must differ from j1 = 1 by a whole number"
+  expect product_refusal("1 1/2 -1 -1") == "m2 = -1 is impossible: |m2| can't exceed j2 = 1/2"
+  expect product_refusal("1 1/2 1 0")
+    == "m2 = 0 is impossible: it must differ from j2 = 1/2 by a whole number"
+  expect product_refusal(each("0 0 0 0", "1 1/2 -1 1/2", "1000000000 0 -1000000000 0")) == "allowed"
+}

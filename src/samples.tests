@@ -1,5 +1,5 @@
 // Short ways for tests to write the program's values.
-import ./coupling { Ket, Label, Spins }
+import ./coupling { Ket, Label, ProductLabel, Spins }
 import ./expansion { Expansion }
 import ./half { Half }
 import ./rational { MathBig, Rational }
@@ -17,6 +17,12 @@ pub fn ket(text: Str) -> Ket {
 pub fn label(text: Str) -> Label {
   numbers = text.words().map(word => number(word))
   Label(Spins(numbers[0], numbers[1]), numbers[2], numbers[3])
+}
+
+// Takes "j1 j2 m1 m2".
+pub fn product_label(text: Str) -> ProductLabel {
+  numbers = text.words().map(word => number(word))
+  ProductLabel(Spins(numbers[0], numbers[1]), numbers[2], numbers[3])
 }
 
 pub fn fraction(numerator: Int, denominator: Int = 1) -> Rational {
