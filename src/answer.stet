@@ -5,7 +5,7 @@
 //   factor  = number | √ factor | ket | ( sum )
 import big { Integer }
 import scan { Scanner }
-import ./coupling { Ket }
+import ./coupling { Basis, Ket }
 import ./expansion { Expansion }
 import ./half { Half }
 import ./pasted
@@ -13,26 +13,36 @@ import ./rational { MathBig, Rational }
 import ./root { Root }
 
 const number_bytes = ascii_set("0123456789.")
-const projection_bytes = ascii_set("0123456789./+-")
+const half_bytes = ascii_set("0123456789./+-")
+const letters = ascii_set_where(byte => byte.is_letter())
 
 type Value = number(Root) | kets(Expansion)
 
-pub fn parse(text: Str) -> Expansion {
+table example_ket(basis: Basis) -> Str {
+  :product  => "|1,-1/2>"
+  :combined => "|J=3/2, M=1/2>"
+}
+
+// Every ket is read as one of `basis`, since |1,0> could be of either.
+pub fn parse(text: Str, basis: Basis = :product) -> Expansion {
   // This has no line breaks, so a column is enough to locate a mistake.
   plain = pasted.as_seen(text)
   var input = scan.new(plain)
-  value = parse_sum(edit input) catch TooDeep(_) { fail input.error("this is nested too deeply") }
+  value = parse_sum(edit input, basis) catch TooDeep(_) {
+    fail input.error("this is nested too deeply")
+  }
+
   if input.skip_to_token() is not none {
     fail input.error("expected +, - or the end of the answer")
   }
 
-  :kets(sum) = value else fail input.error("expected a ket, such as |1,-1/2>")
+  :kets(sum) = value else fail input.error("expected a ket, such as {example_ket(basis)}")
   sum
 }
 
-fn parse_sum(edit input: Scanner) -> Value {
+fn parse_sum(edit input: Scanner, basis: Basis) -> Value {
   start = next_offset(edit input)
-  first = parse_product(edit input)
+  first = parse_product(edit input, basis)
   if not is_at_sign(edit input) { return first }
 
   :kets(first_kets) = first else fail input.error_at(start, "this term has no ket")
@@ -41,7 +51,8 @@ fn parse_sum(edit input: Scanner) -> Value {
     // A minus is left to be read as the product's own sign.
     _ = input.eat("+")
     at = next_offset(edit input)
-    :kets(more) = parse_product(edit input) else fail input.error_at(at, "this term has no ket")
+    :kets(more) =
+      parse_product(edit input, basis) else fail input.error_at(at, "this term has no ket")
     sum.add_all(more) catch e {
       fail input.error_at(at, "the coefficients of {e.ket} don't add to a single root")
     }
@@ -50,16 +61,16 @@ fn parse_sum(edit input: Scanner) -> Value {
   :kets(sum)
 }
 
-fn parse_product(edit input: Scanner) -> Value {
+fn parse_product(edit input: Scanner, basis: Basis) -> Value {
   is_negative = not input.eat_token("+") and input.eat_token("-")
-  var product = parse_factor(edit input), follows_division = false
+  var product = parse_factor(edit input, basis), follows_division = false
   loop {
     at = next_offset(edit input)
     is_division = input.eat("/")
     has_operator = is_division or input.eat("*")
     if not has_operator and not starts_factor(input.rest) { break }
 
-    var factor = parse_factor(edit input)
+    var factor = parse_factor(edit input, basis)
     if follows_division and not has_operator and factor is :number(_) {
       fail input.error_at(at, "a/b c is ambiguous, so write a/(b c) or (a/b) c")
     }
@@ -83,14 +94,14 @@ fn starts_factor(rest: Str) -> Bool {
   ["(", "|", "√", "sqrt"].any(opening => rest.starts_with(opening))
 }
 
-fn parse_factor(edit input: Scanner) -> Value {
+fn parse_factor(edit input: Scanner, basis: Basis) -> Value {
   max_depth 200  // One student's answer mustn't overflow the stack while a class is being graded.
 
   at = next_offset(edit input)
-  if input.eat("|") { return :kets(parse_ket(edit input)) }
+  if input.eat("|") { return :kets(parse_ket(edit input, basis)) }
 
   if input.eat("(") {
-    inner = parse_sum(edit input)
+    inner = parse_sum(edit input, basis)
     input.expect_token(")")
     return inner
   }
@@ -100,7 +111,7 @@ fn parse_factor(edit input: Scanner) -> Value {
       fail input.error_at(at, "√1/b is ambiguous, so write √(1/b)")
     }
 
-    return square_root(parse_factor(edit input))
+    return square_root(parse_factor(edit input, basis))
       else fail input.error_at(at, "what's under a root must be a fraction that isn't negative")
   }
 
@@ -116,21 +127,54 @@ fn starts_one_over_digit(rest: Str) -> Bool {
 }
 
 // Reads what follows a ket's opening bar.
-fn parse_ket(edit input: Scanner) -> Expansion {
-  first = parse_projection(edit input)
-  input.expect_token(",")
-  second = parse_projection(edit input)
+fn parse_ket(edit input: Scanner, basis: Basis) -> Expansion {
+  (first, second) = match basis {
+    :product => parse_projections(edit input)
+    :combined => parse_total_and_projection(edit input)
+  }
+
   if not input.eat_token("⟩") { input.expect_token(">") }
 
   var term = Expansion()
-  term.set(Ket { first, second }, Root.one())
+  term.set(Ket { first, second, basis }, Root.one())
   term
 }
 
-fn parse_projection(edit input: Scanner) -> Half {
+fn parse_projections(edit input: Scanner) -> (Half, Half) {
+  first = parse_half(edit input, "m")
+  input.expect_token(",")
+  (first, parse_half(edit input, "m"))
+}
+
+// Reads `3/2,1/2` or `J=3/2, M=1/2`.
+fn parse_total_and_projection(edit input: Scanner) -> (Half, Half) {
+  is_named = input.skip_to_token() is some('J' | 'j')
+  total = parse_quantum_number(edit input, "J", is_named)
+  input.expect_token(",")
+  (total, parse_quantum_number(edit input, "M", is_named))
+}
+
+fn parse_quantum_number(edit input: Scanner, name: Str, is_named: Bool) -> Half {
   _ = input.skip_to_token()
   at = input.offset()
-  half.parse(input.eat_while(projection_bytes)) else fail input.error_at(at, "m {half.requirement}")
+  word = input.eat_while(letters)
+  is_as_expected = if is_named {
+    word.equals_no_case_ascii(name) and input.eat_token("=")
+  } else {
+    word.is_empty()
+  }
+
+  if not is_as_expected {
+    fail input.error_at(at, "expected J and then M, as in |3/2,1/2> or |J=3/2, M=1/2>")
+  }
+
+  parse_half(edit input, name)
+}
+
+fn parse_half(edit input: Scanner, name: Str) -> Half {
+  _ = input.skip_to_token()
+  at = input.offset()
+  half.parse(input.eat_while(half_bytes)) else fail input.error_at(at, "{name} {half.requirement}")
 }
 
 // A decimal is taken exactly as it's written, so 0.707 isn't √(1/2).

@@ -27,8 +27,8 @@ test "a decimal is exact" {
   expect parse("0.707|0,0>") == sum_of([("0 0", 499_849, 1_000_000)])
 }
 
-fn problem(text: Str) -> Text {
-  _ = parse(text) catch e { return "{e.column}: {e.message}" }
+fn problem(text: Str, basis: Basis = :product) -> Text {
+  _ = parse(text, basis) catch e { return "{e.column}: {e.message}" }
   "none"
 }
 
@@ -178,17 +178,73 @@ test "a root of 1 is read if no digit is its divisor" {
   expect parse(each("√1|0,0>", "√1/.5|0,0>/2", "(√1)/2*2|0,0>")) == sum_of([("0 0", 1, 1)])
 }
 
-test "what's printed reads back" (terms: List<(Ket, Int, u16)>) {
+test "what's printed reads back" (terms: List<(Ket, Int, u16)>, basis: Basis) {
   var sum = Expansion()
   for (ket, numerator, denominator) in terms {
-    sum.set(ket, signed_root(numerator, denominator + 1))
+    sum.set(Ket { ..ket, basis }, signed_root(numerator, denominator + 1))
   }
 
-  if not sum.terms.is_empty() { expect parse(sum.format()) == sum }
+  if not sum.terms.is_empty() { expect parse(sum.format(), basis) == sum }
 }
 
 const pieces = ["|1,0>", "|0,1⟩", "|", "(", ")", "√", "+", "-", "*", "/", "0", "2", ".", " ", "é"]
 
 test "any jumble is read or refused, without a panic" (choices: List<u8>) {
   _ = problem(choices.map(choice => pieces[Int(choice) % pieces.size]).join(""))
+}
+
+test "a combined ket is the same with its names or without them" {
+  text = each(
+    "|3/2,-1/2>",
+    "|J=3/2, M=-1/2⟩",
+    "|j=1.5,m=−.5>",
+    "|  J = +3/2 ,\u{a0}m\u{200b} =\t-1/2 >",
+    "|J=3/2, M=-1/2>/2 + |3/2,-1/2>/2",
+  )
+  expect parse(text, :combined).format() == "|J=3/2, M=-1/2⟩"
+}
+
+test "any other naming is unreadable" {
+  reason = "expected J and then M, as in |3/2,1/2> or |J=3/2, M=1/2>"
+  for text in ["|M=0, J=1>", "|S=1, M=0>", "|j1=1, m=0>", "|J 1, M 0>", "|JJ=1, M=0>", "|J,M>"] {
+    expect problem(text, :combined) == "2: {reason}"
+  }
+
+  for text in ["|J=1, 0>", "|J=1, J=0>", "|J=1, Mz=0>", "|J=1, M:0>", "|1.0, M=0>"] {
+    expect problem(text, :combined) == "7: {reason}"
+  }
+}
+
+test "a product ket can't be named" {
+  expect problem(each("|J=1, M=0>", "|m1=1, m2=0>")) == "2: m {half.requirement}"
+}
+
+test "a mistake in a combined ket speaks of J and M" {
+  expect problem("|1/3,0>", :combined) == "2: J {half.requirement}"
+  expect problem("|1,1/3>", :combined) == "4: M {half.requirement}"
+  expect problem("|J= 0.7, M=0>", :combined) == "5: J {half.requirement}"
+  expect problem(each("|J=1, M=+-1>", "|J=1, M=- 1>"), :combined) == "9: M {half.requirement}"
+  expect problem("1/2", :combined) == "4: expected a ket, such as |J=3/2, M=1/2>"
+  expect problem("√2|0,0> + √3|J=0,M=0>", :combined)
+    == "11: the coefficients of |J=0, M=0⟩ don't add to a single root"
+}
+
+fn reading(text: Str, basis: Basis) -> Text {
+  parse(text, basis).format() catch e { "{e.column}: {e.message}" }
+}
+
+test "but for its kets' names, an answer is read alike in either basis" (seed: u64) {
+  var rng = random.new(seed)
+  for depth in 1..=4 {
+    answer = written.any_answer(edit rng, depth)
+    text = written.pasted(edit rng, answer.text)
+    expect reading(text, :combined).replace("J=", "").replace(" M=", "") == reading(text, :product)
+  }
+}
+
+const ket_pieces = ["J=1", "m=0", "j", "M", "=", ",", "1/2", "-", " ", "é", ">", "+|"]
+
+test "any jumble in a combined ket is read or refused, without a panic" (choices: List<u8>) {
+  jumble = choices.map(choice => ket_pieces[Int(choice) % ket_pieces.size]).join("")
+  _ = problem("|{jumble}", :combined)
 }

@@ -22,8 +22,11 @@ pub type ProductLabel {
 }
   claim is_projection_of(@spins.first, @first) and is_projection_of(@spins.second, @second)
 
-// A product state, |m1, m2⟩. It may be one that a student made up.
-pub data Ket { first: Half, second: Half }
+// What a ket's two numbers are: m1 and m2, or J and M.
+pub type Basis = product | combined
+
+// A term of a sum, |m1, m2⟩ or |J, M⟩. It may be one that a student made up.
+pub data Ket { first: Half, second: Half, basis: Basis = :product }
 
 // Whether `number` is one of highest, highest - 1, …, lowest. All three are doubled.
 pub spec fn is_in_series(number: Int, lowest: Int, highest: Int) -> Bool {
@@ -139,6 +142,7 @@ pub fn Label.new(spins: Spins, total: Half, projection: Half) -> Label {
   Label { spins, total, projection }
 }
 
+pub fn Label.ket(self) -> Ket { Ket { first: @total, second: @projection, basis: :combined } }
 pub fn Label.top(self) -> Label { Label { ..self, projection: @total } }
 
 pub fn Label.lowered(self) -> Label {
@@ -185,12 +189,14 @@ fn check_projection(index: Int, m: Half, spin: Half) {
 pub type Exclusion = no_such_first | no_such_second | wrong_sum
 
 pub spec fn Label.allows(self, ket: Ket) -> Bool {
-  is_projection_of(@spins.first, ket.first)
+  ket.basis is :product
+    and is_projection_of(@spins.first, ket.first)
     and is_projection_of(@spins.second, ket.second)
     and ket.first.twice + ket.second.twice == @projection.twice
 }
 
 pub fn Label.exclusion(self, ket: Ket) -> Exclusion? {
+  require ket.basis is :product
   claim (result is none) == @allows(ket)
 
   // The rule that's named is one that the ket breaks.
@@ -212,11 +218,16 @@ pub Spins is Shown {
   fn text(self) -> Text { "j1 = {@first} and j2 = {@second}" }
 }
 
-// J and M are named, so that a combined state can't be mistaken for a product state.
 pub Label is Shown {
-  fn text(self) -> Text { "|J={@total}, M={@projection}⟩" }
+  fn text(self) -> Text { "{@ket()}" }
 }
 
+// J and M are named, so that a combined state can't be mistaken for a product state.
 pub Ket is Shown {
-  fn text(self) -> Text { "|{@first},{@second}⟩" }
+  fn text(self) -> Text {
+    match @basis {
+      :product => "|{@first},{@second}⟩"
+      :combined => "|J={@first}, M={@second}⟩"
+    }
+  }
 }

@@ -1,4 +1,4 @@
-// Sums of product states, such as √(1/3)|1,-1/2⟩ + √(2/3)|0,1/2⟩.
+// Sums of kets, such as √(1/3)|1,-1/2⟩ + √(2/3)|0,1/2⟩.
 import ./coupling { Ket }
 import ./rational { MathBig, Rational }
 import ./root { Root }
