@@ -185,6 +185,28 @@ fn check_projection(index: Int, m: Half, spin: Half) {
   if m.is_whole() != spin.is_whole() { fail Refusal.m_out_of_step(index, m, spin) }
 }
 
+pub fn ProductLabel.ket(self) -> Ket { Ket { first: @first, second: @second } }
+
+// Returns M, which is m1 + m2.
+pub fn ProductLabel.projection(self) -> Half { Half { twice: @first.twice + @second.twice } }
+
+// Returns every combined state of the same spins with M = m1 + m2, from the highest J down.
+pub fn ProductLabel.combined_labels(self) -> List<Label> {
+  claim every label: Label {
+    result.has(label)
+      == (label.spins == @spins and label.projection.twice == @first.twice + @second.twice)
+  }
+
+  claim every at, label in result {
+    label.total.twice == @spins.first.twice + @spins.second.twice - 2 * at
+  }
+
+  (highest, projection) = (@spins.highest_total(), @projection())
+  lowest = max(@spins.lowest_total().twice, projection.twice.abs())
+  count = (highest.twice - lowest) / 2 + 1
+  List.filled_by(count, steps => Label { spins: @spins, total: highest.plus(-steps), projection })
+}
+
 // The selection rule that keeps a ket out of a state.
 pub type Exclusion = no_such_first | no_such_second | wrong_sum
 

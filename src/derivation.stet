@@ -1,6 +1,7 @@
-// Writes out the ladder's steps as a worked solution.
+// Writes out a worked solution: the ladder's steps, or how a product state is read off.
 import ./coupling { Label }
 import ./ladder { Lowering, Step, Top }
+import ./product { Product }
 import ./root { Root }
 import ./state { State }
 
@@ -61,4 +62,11 @@ fn lowering_lines(lowering: Lowering, state: State) -> List<Text> {
   if lowering.factor == Root.one() { return lines }
 
   lines + ["Divide by {lowering.factor.format()}:", "  {state.format()}"]
+}
+
+pub fn format_product(product: Product) -> Text {
+  label = product.label
+  var text = "The combined states of {label.spins} with M = {label.projection()}:\n"
+  for state in product.combined_states { text.add("  {state.format()}\n") }
+  text + "Take the coefficient of {label.ket()} in each:\n  {product.format()}"
 }

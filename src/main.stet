@@ -3,12 +3,13 @@
 import cli
 import io
 import system
-import ./coupling { Label, Refusal, Spins }
+import ./coupling { Label, ProductLabel, Refusal, Spins }
 import ./derivation
 import ./feedback { Outcome }
 import ./half { Half }
 import ./ladder
 import ./measurement
+import ./product { Product }
 import ./sheet { Problem, Submission }
 
 // Adds two quantum spins exactly. Write each number like 1, 3/2 or -0.5.
@@ -19,6 +20,8 @@ type Command =
   | derive(j1: Half, j2: Half, j: Half, m: Half)
   // print just the state and its probabilities
   | measure(j1: Half, j2: Half, j: Half, m: Half)
+  // expand |m1,m2> in combined states, as in `product 1 1/2 0 -1/2`
+  | product(j1: Half, j2: Half, m1: Half, m2: Half)
   // check one answer, such as '(|1,0> - |0,1>)/sqrt(2)'
   | check(j1: Half, j2: Half, j: Half, m: Half, answer: cli.AnyText)
   // check a file of `spins J1 J2`, `state J M` and `NAME: ANSWER` lines
@@ -51,6 +54,11 @@ fn print_derivation(label: Label) {
 fn print_measurement(label: Label) {
   state = ladder.state_of(label)
   Console.print("{state.format()}\n\n{measurement.format(state)}")
+}
+
+fn print_product(label: ProductLabel) {
+  product = Product(label)
+  Console.print("{derivation.format_product(product)}\n\n{measurement.format_total_spin(product)}")
 }
 
 fn check_answer(label: Label, written: Str) -> u8 {
@@ -174,6 +182,7 @@ fn run(command: Command) -> u8 {
     :states(j1, j2) => print_states(Spins(j1, j2))
     :derive(j1, j2, j, m) => print_derivation(Label(Spins(j1, j2), j, m))
     :measure(j1, j2, j, m) => print_measurement(Label(Spins(j1, j2), j, m))
+    :product(j1, j2, m1, m2) => print_product(ProductLabel(Spins(j1, j2), m1, m2))
     :check(j1, j2, j, m, written) => return check_answer(Label(Spins(j1, j2), j, m), written.text())
     :grade(file) => return grade_problems(read_sheet(file.path()))
   }

@@ -443,3 +443,68 @@ test "grade goes on past an ambiguous answer" with scenarios {
       == CommandResult { ..printed(expected), exit_code: 1 }
   })
 }
+
+test "product reads a product state off the combined states" with scenarios {
+  expected = """
+    The combined states of j1 = 1 and j2 = 1/2 with M = -1/2:
+      |J=3/2, M=-1/2⟩ = √(2/3) |0,-1/2⟩ + √(1/3) |-1,1/2⟩
+      |J=1/2, M=-1/2⟩ = √(1/3) |0,-1/2⟩ - √(2/3) |-1,1/2⟩
+    Take the coefficient of |0,-1/2⟩ in each:
+      |0,-1/2⟩ = √(2/3) |J=3/2, M=-1/2⟩ + √(1/3) |J=1/2, M=-1/2⟩
+
+    Measuring the total spin gives:
+        J  J(J+1)  probability
+      3/2    15/4  2/3          ≈ 66.67%
+      1/2     3/4  1/3          ≈ 33.33%
+    The probabilities add to exactly 1.
+    """
+  with_tool(() => {
+    expect run_command("product 1 1/2 0 -1/2") == printed(expected)
+  })
+}
+
+test "product lists a state that lacks the ket, but not as a term or an outcome" with scenarios {
+  expected = """
+    The combined states of j1 = 1 and j2 = 1 with M = 0:
+      |J=2, M=0⟩ = √(1/6) |1,-1⟩ + √(2/3) |0,0⟩ + √(1/6) |-1,1⟩
+      |J=1, M=0⟩ = √(1/2) |1,-1⟩ - √(1/2) |-1,1⟩
+      |J=0, M=0⟩ = √(1/3) |1,-1⟩ - √(1/3) |0,0⟩ + √(1/3) |-1,1⟩
+    Take the coefficient of |0,0⟩ in each:
+      |0,0⟩ = √(2/3) |J=2, M=0⟩ - √(1/3) |J=0, M=0⟩
+
+    Measuring the total spin gives:
+      J  J(J+1)  probability
+      2       6  2/3          ≈ 66.67%
+      0       0  1/3          ≈ 33.33%
+    The probabilities add to exactly 1.
+    """
+  with_tool(() => { expect run_command("product 1 1 0 0") == printed(expected) })
+}
+
+test "product refuses an impossible projection" with scenarios {
+  with_tool(() => {
+    expect run_command("product 1 1/2 3/2 0")
+      == refused("m1 = 3/2 is impossible: |m1| can't exceed j1 = 1")
+  })
+}
+
+test "every line that product prints is true, for every state of spins up to 5/2" with scenarios {
+  set_time_limit(120s)
+  (j1, j2) = (each(0..6), each(0..6))
+  labels = samples.all_product_labels(j1, j2)
+  expected = labels.map(label => working.expected_product_lines(label))
+  with_tool(
+    () => for at, label in labels {
+      result = run_command("product {j1}/2 {j2}/2 {label.first} {label.second}")
+      expect result.exit_code == 0
+      expect plain_lines(result.stdout) == expected[at]
+    }
+  )
+}
+
+test "J(J+1) doesn't overflow for the largest spins" with scenarios {
+  with_tool(() => {
+    lines = plain_lines(run_command("product 500000000 500000000 500000000 499999999").stdout)
+    expect lines.has("1000000000 1000000001000000000 1/2 = 50.00%")
+  })
+}

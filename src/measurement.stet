@@ -1,18 +1,41 @@
-// What measuring the z components of the two spins can give, and how likely each outcome is.
+// What a measurement can give, and how likely each outcome is. A combined state has the z
+// components of its two spins measured, and a product state its total spin.
 import unicode
+import ./coupling { Ket }
+import ./expansion { Expansion }
+import ./half { Half }
+import ./product { Product }
 import ./rational { MathBig, Rational }
 import ./state { State }
 
 pub fn format(state: State) -> Text {
-  var rows: List<List<Text>> = [["m1", "m2", "probability"]]
-  for ket, coefficient in state.expansion.terms {
+  "Measuring the z component of each spin gives:\n"
+    + format_outcomes(state.expansion, ["m1", "m2"], ket => ["{ket.first}", "{ket.second}"])
+}
+
+pub fn format_total_spin(product: Product) -> Text {
+  "Measuring the total spin gives:\n" + format_outcomes(product.expansion, ["J", "J(J+1)"], ket => [
+    "{ket.first}",
+    "{eigenvalue(ket.first)}",
+  ])
+}
+
+// Returns J(J+1).
+fn eigenvalue(total: Half) -> Rational {
+  MathBig.divide(Rational.from_int(total.twice * (total.twice + 2)), Rational.from_int(4))
+}
+
+// Each term gets a row, which starts with the cells that `describe` gives for its ket.
+fn format_outcomes(sum: Expansion, headings: List<Text>, describe: fn(Ket) -> List<Text>) -> Text {
+  var rows: List<List<Text>> = [headings + ["probability"]]
+  for ket, coefficient in sum.terms {
     probability = coefficient.square()
-    rows.push(["{ket.first}", "{ket.second}", "{probability}", percentage(probability)])
+    rows.push(describe(ket) + ["{probability}", percentage(probability)])
   }
 
-  var text = "Measuring the z component of each spin gives:\n"
+  var text = ""
   for line in unicode.format_table(rows, [:right, :right]).lines() { text.add("  {line}\n") }
-  text + "The probabilities add to exactly {state.expansion.sum_of_squares()}."
+  text + "The probabilities add to exactly {sum.sum_of_squares()}."
 }
 
 // This is the only number that's ever rounded, so it says when it has been.

@@ -56,3 +56,16 @@ pub fn all_labels(first: Int, second: Int) -> List<Label> {
 
   labels
 }
+
+// Returns every product state of two spins, which are given doubled.
+pub fn all_product_labels(first: Int, second: Int) -> List<ProductLabel> {
+  spins = Spins(Half { twice: first }, Half { twice: second })
+  var labels = List<ProductLabel>()
+  for m1 in -first..=first by 2 {
+    for m2 in -second..=second by 2 {
+      labels.push(ProductLabel(spins, Half { twice: m1 }, Half { twice: m2 }))
+    }
+  }
+
+  labels
+}

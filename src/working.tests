@@ -1,9 +1,11 @@
-// What `derive` should print, worked out backward from Racah's formula. No line here comes from the
-// one before it, as the program's do, so the two agree only if the program's equations are true.
+// What `derive` and `product` should print, worked out backward from Racah's formula. No line here
+// comes from the one before it, as the program's do, so the two agree only if the program's
+// equations are true.
 import big { Integer }
-import ./coupling { Label }
+import ./coupling { Label, ProductLabel }
 import ./half { Half }
 import ./plain { fraction_text, halved, root_text }
+import ./samples
 
 // The number √(above/below), with the sign of `above`.
 type Square { above: Int, below: Int = 1 }
@@ -24,6 +26,13 @@ fn Square.signed(self) -> Text {
 
 fn Square.before(self, symbol: Str) -> Text {
   if @above.abs() == @below { symbol } else { "{@size()} {symbol}" }
+}
+
+fn Square.probability(self) -> Text {
+  (above, below) = (@above.abs(), @below)
+  rounded = (20_000 * above + below) / (2 * below)
+  relation = if rounded * below == 10_000 * above { "=" } else { "≈" }
+  "{fraction_text(above, below)} {relation} {rounded / 100}.{(rounded % 100).zero_pad(2)}%"
 }
 
 // m1 and m2 are doubled, as every quantum number here is.
@@ -139,11 +148,7 @@ fn lowering_lines(above: Label, below: Label) -> List<Text> {
 
 fn measurement_lines(label: Label) -> List<Text> {
   rows = nonzero(all_terms(label)).map(term => {
-    (above, below) = (term.coefficient.above.abs(), term.coefficient.below)
-    rounded = (20_000 * above + below) / (2 * below)
-    relation = if rounded * below == 10_000 * above { "=" } else { "≈" }
-    percent = "{rounded / 100}.{(rounded % 100).zero_pad(2)}%"
-    "{halved(term.m1)} {halved(term.m2)} {fraction_text(above, below)} {relation} {percent}"
+    "{halved(term.m1)} {halved(term.m2)} {term.coefficient.probability()}"
   })
 
   heading: List<Text> = ["Measuring the z component of each spin gives:", "m1 m2 probability"]
@@ -167,4 +172,30 @@ pub fn expected_lines(label: Label) -> List<Text> {
   }
 
   lines + measurement_lines(label)
+}
+
+// Returns the lines of `product` in the same way.
+pub fn expected_product_lines(product: ProductLabel) -> List<Text> {
+  (j1, j2) = (product.spins.first.twice, product.spins.second.twice)
+  (m1, m2) = (product.first.twice, product.second.twice)
+  labels = samples.all_labels(j1, j2).reversed().filter(label => label.projection.twice == m1 + m2)
+
+  var sum = "", rows = List<Text>()
+  for label in labels {
+    term = nonzero(all_terms(label)).first_where(found => found.m1 == m1) else continue
+    sum.add(if term.coefficient.above < 0 { " - " } else { " + " })
+    sum.add(term.coefficient.before(name(label)))
+
+    j = label.total.twice
+    rows.push("{halved(j)} {fraction_text(j * (j + 2), 4)} {term.coefficient.probability()}")
+  }
+
+  (spins, ket) = ("j1 = {halved(j1)} and j2 = {halved(j2)}", "|{halved(m1)},{halved(m2)}⟩")
+  var lines: List<Text> = ["The combined states of {spins} with M = {halved(m1 + m2)}:"]
+  lines += labels.map(label => state_line(label))
+
+  // Every coefficient of the highest J is positive.
+  lines += ["Take the coefficient of {ket} in each:", "{ket} = {sum.trim_prefix(" + ")}"]
+  lines += ["Measuring the total spin gives:", "J J(J+1) probability"]
+  lines + rows + ["The probabilities add to exactly 1."]
 }
