@@ -232,6 +232,30 @@ pub fn Label.exclusion(self, ket: Ket) -> Exclusion? {
   none
 }
 
+// The selection rule that keeps a ket |J, M⟩ out of a product state.
+pub type ProductExclusion = no_such_total | no_such_projection | wrong_sum
+
+pub fn ProductLabel.exclusion(self, ket: Ket) -> ProductExclusion? {
+  require ket.basis is :combined
+
+  // The rule that's named is the first that the ket breaks.
+  spec couples = can_add_to(@spins, ket.first)
+  spec is_state = couples and is_projection_of(ket.first, ket.second)
+  claim (result == :no_such_total) == not couples
+  claim (result == :no_such_projection) == (couples and not is_state)
+  claim (result == :wrong_sum) == (is_state and ket.second.twice != @first.twice + @second.twice)
+
+  if not has_total(@spins, ket.first) { return :no_such_total }
+  if not has_projection(ket.first, ket.second) { return :no_such_projection }
+  if ket.second != @projection() { return :wrong_sum }
+  none
+}
+
+fn has_total(spins: Spins, total: Half) -> Bool {
+  (lowest, highest) = (spins.lowest_total(), spins.highest_total())
+  lowest.twice <= total.twice <= highest.twice and total.is_whole() == highest.is_whole()
+}
+
 fn has_projection(spin: Half, projection: Half) -> Bool {
   projection.twice.abs() <= spin.twice and projection.is_whole() == spin.is_whole()
 }

@@ -1,10 +1,10 @@
 // Turns an answer, as the student wrote it, into what the student is told.
 import ./answer
-import ./coupling { Ket, Label }
+import ./coupling { Ket, Label, ProductLabel }
 import ./expansion { Expansion }
 import ./grading { Mistakes, Scaling, Signs }
 import ./half { Half }
-import ./state { State }
+import ./question { Solution }
 
 pub type Outcome = accepted | rejected | unreadable
 
@@ -19,42 +19,57 @@ fn Feedback.new(outcome: Outcome, comment: Str, details: [Text] = []) -> Feedbac
   Feedback { outcome, text }
 }
 
-pub fn review(state: State, written: Str) -> Feedback {
+pub fn review(solution: Solution, written: Str) -> Feedback {
   claim (result.outcome is :unreadable) == answer.parse failed _
   claim result.outcome is :unreadable or answer.parse returned _
-  claim before answer.parse(text) { text == written }
-  claim every answer.parse(_) returned given {
-    (result.outcome is :accepted)
-      == (grading.agrees(state.expansion, given, 1) or grading.agrees(state.expansion, given, -1))
+  claim before answer.parse(text, basis) {
+    text == written and (basis is :combined) == (solution is :product(_))
   }
 
-  given = answer.parse(written) catch e {
+  claim every answer.parse(_, _) returned given {
+    (result.outcome is :accepted)
+      == (grading.agrees(solution.expansion(), given, 1)
+        or grading.agrees(solution.expansion(), given, -1))
+  }
+
+  given = answer.parse(written, solution.basis()) catch e {
     return Feedback(:unreadable, " at character {e.column} of the answer: {e.message}")
   }
 
-  match grading.grade(state, given) {
+  match grading.grade(solution.expansion(), given) {
     :correct => Feedback(:accepted, "")
     :correct_but_for_sign =>
       Feedback(:accepted, " (every sign is reversed, which is the same state)")
-    :rejected(mistakes) => Feedback(:rejected, "", explain(state, given, mistakes))
+    :rejected(mistakes) => Feedback(:rejected, "", explain(solution, given, mistakes))
   }
 }
 
-fn explain(state: State, given: Expansion, mistakes: Mistakes) -> List<Text> {
+fn explain(solution: Solution, given: Expansion, mistakes: Mistakes) -> List<Text> {
   var lines: List<Text> = ["Read as: {given.format()}"]
   for ket in mistakes.forbidden {
-    lines.push("Forbidden term: {ket}, because {why_forbidden(state.label, ket)}.")
+    lines.push("Forbidden term: {ket}, because {why_forbidden(solution, ket)}.")
   }
 
   for ket in mistakes.missing { lines.push("Missing term: {ket}.") }
-  if mistakes.scaling is some(scaling) { lines.append(explain_scaling(state, given, scaling)) }
+  if mistakes.scaling is some(scaling) {
+    lines.append(explain_scaling(solution.expansion(), given, scaling))
+  }
+
   if mistakes.signs is some(signs) { lines.push(explain_signs(signs)) }
   lines
 }
 
-fn why_forbidden(label: Label, ket: Ket) -> Text {
-  exclusion = label.exclusion(ket) else return "its coefficient cancels to zero in this state"
-  match exclusion {
+fn why_forbidden(solution: Solution, ket: Ket) -> Text {
+  broken_rule = match solution {
+    :state(state) => explain_exclusion(state.label, ket)
+    :product(product) => explain_product_exclusion(product.label, ket)
+  }
+
+  broken_rule else "its coefficient cancels to zero in this state"
+}
+
+fn explain_exclusion(label: Label, ket: Ket) -> Text? {
+  match try label.exclusion(ket) {
     :no_such_first => "a spin of {label.spins.first} has no m1 = {ket.first}"
     :no_such_second => "a spin of {label.spins.second} has no m2 = {ket.second}"
     :wrong_sum => {
@@ -64,7 +79,15 @@ fn why_forbidden(label: Label, ket: Ket) -> Text {
   }
 }
 
-fn explain_scaling(state: State, given: Expansion, scaling: Scaling) -> List<Text> {
+fn explain_product_exclusion(label: ProductLabel, ket: Ket) -> Text? {
+  match try label.exclusion(ket) {
+    :no_such_total => "these spins can't add to J = {ket.first}"
+    :no_such_projection => "a spin of {ket.first} has no M = {ket.second}"
+    :wrong_sum => "m1 + m2 = {label.projection()}, but M = {ket.second}"
+  }
+}
+
+fn explain_scaling(expected: Expansion, given: Expansion, scaling: Scaling) -> List<Text> {
   match scaling {
     :overall(factor) => [
       "Wrong scaling: the coefficients are {factor.format()} times the size they should be.",
@@ -73,7 +96,7 @@ fn explain_scaling(state: State, given: Expansion, scaling: Scaling) -> List<Tex
     :uneven(kets) => {
       var lines: List<Text> = ["Wrong scaling: the terms are out of proportion."]
       for ket in kets {
-        (size, right_size) = (given.coefficient(ket).abs(), state.expansion.coefficient(ket).abs())
+        (size, right_size) = (given.coefficient(ket).abs(), expected.coefficient(ket).abs())
         lines.push("  {ket} should have size {right_size.format()}, and not {size.format()}.")
       }
 

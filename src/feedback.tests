@@ -1,9 +1,15 @@
-import ./ladder
 import ./plain { fraction_text, root_text }
+import ./question { Question }
 import ./samples
 
+fn solved(numbers: Str) -> Solution { Question.state(samples.label(numbers)).solve() }
+
+fn solved_product(numbers: Str) -> Solution {
+  Question.product(samples.product_label(numbers)).solve()
+}
+
 // The right answer is (|1,-1> - |-1,1>) / √2.
-fn reviewed(written: Str) -> Feedback { review(ladder.state_of(samples.label("2 1 2 0")), written) }
+fn reviewed(written: Str) -> Feedback { review(solved("2 1 2 0"), written) }
 
 fn rejection(details: Str) -> Feedback {
   Feedback { outcome: :rejected, text: "rejected\n{details}".replace("\n", "\n  ") }
@@ -104,7 +110,7 @@ fn mistake_lines(numerators: [Int], divisor: Int) -> List<Text> {
 }
 
 test "every small answer is told just the mistakes that it made" {
-  state = ladder.state_of(samples.label("1 1 2 0"))
+  state = solved("1 1 2 0")
   (first, middle) = (each(-2..=2), each(-4, -2, -1, 0, 1, 2, 4))
   for last in -2..=2 {
     for extra in 0..=1 {
@@ -128,4 +134,21 @@ test "every small answer is told just the mistakes that it made" {
       }
     }
   }
+}
+
+test "a term that a product state lacks gets the first reason that's true" {
+  (ket, reason) = each(
+    ("|J=4, M=5⟩", "these spins can't add to J = 4"),
+    ("|J=0, M=0⟩", "these spins can't add to J = 0"),
+    ("|J=-1, M=0⟩", "these spins can't add to J = -1"),
+    ("|J=3/2, M=1/2⟩", "these spins can't add to J = 3/2"),
+    ("|J=1000000000, M=1000000000⟩", "these spins can't add to J = 1000000000"),
+    ("|J=1, M=-2⟩", "a spin of 1 has no M = -2"),
+    ("|J=1, M=1/2⟩", "a spin of 1 has no M = 1/2"),
+    ("|J=2, M=-2⟩", "m1 + m2 = 0, but M = -2"),
+    ("|J=2, M=0⟩", "its coefficient cancels to zero in this state"),
+  )
+  sum = "√(3/5) |J=3, M=0⟩ - √(2/5) |J=1, M=0⟩ + {ket}"
+  expect review(solved_product("2 1 0 0"), sum)
+    == rejection("Read as: {sum}\nForbidden term: {ket}, because {reason}.")
 }

@@ -4,7 +4,6 @@ import ./coupling { Ket }
 import ./expansion { Expansion }
 import ./rational { MathBig, Rational }
 import ./root { Root }
-import ./state { State }
 
 pub type Verdict = correct | correct_but_for_sign | rejected(Mistakes)
 
@@ -138,15 +137,16 @@ spec fn is_true_of_scaling(expected: Expansion, given: Expansion, blame: Scaling
   }
 }
 
-pub fn grade(state: State, given: Expansion) -> Verdict {
+pub fn grade(expected: Expansion, given: Expansion) -> Verdict {
+  proved require expected.terms.size > 0
+
   // The state is accepted, and so is its negative, and nothing else is.
-  claim (result is :correct) == agrees(state.expansion, given, 1)
-  claim (result is :correct_but_for_sign) == agrees(state.expansion, given, -1)
+  claim (result is :correct) == agrees(expected, given, 1)
+  claim (result is :correct_but_for_sign) == agrees(expected, given, -1)
 
   // Reversing only some signs is reported as that, whatever else is right or wrong.
   claim every kept: Ket, flipped: Ket {
-    if agrees_at(state.expansion, given, kept, 1)
-        and agrees_at(state.expansion, given, flipped, -1) {
+    if agrees_at(expected, given, kept, 1) and agrees_at(expected, given, flipped, -1) {
       result is :rejected(found) and found.signs is not none
     }
   }
@@ -157,16 +157,15 @@ pub fn grade(state: State, given: Expansion) -> Verdict {
   // A term is called forbidden or missing exactly when it is.
   claim if result is :rejected(found) {
     every ket: Ket {
-      found.forbidden.has(ket) == (given.terms.has(ket) and not state.expansion.terms.has(ket))
-        and found.missing.has(ket) == (state.expansion.terms.has(ket) and not given.terms.has(ket))
+      found.forbidden.has(ket) == (given.terms.has(ket) and not expected.terms.has(ket))
+        and found.missing.has(ket) == (expected.terms.has(ket) and not given.terms.has(ket))
     }
   }
 
   // What's said of the signs and of the scaling is true.
-  claim if result is :rejected(found) { is_true_of_signs(state.expansion, given, found.signs) }
-  claim if result is :rejected(found) { is_true_of_scaling(state.expansion, given, found.scaling) }
+  claim if result is :rejected(found) { is_true_of_signs(expected, given, found.signs) }
+  claim if result is :rejected(found) { is_true_of_scaling(expected, given, found.scaling) }
 
-  expected = state.expansion
   shared = expected.terms.keys().filter(ket => given.terms.has(ket))
   signs = compare_signs(expected, given, shared)
   mistakes = Mistakes {
@@ -177,7 +176,6 @@ pub fn grade(state: State, given: Expansion) -> Verdict {
   }
 
   // A state is never zero, so it's never its own negative.
-  prove expected.terms.size > 0
   prove expected.terms.has(expected.terms.keys()[0])
   prove if mistakes.missing.is_empty() { shared.has(expected.terms.keys()[0]) }
 

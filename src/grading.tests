@@ -16,7 +16,7 @@ fn rejection(
 
 // The right answer is (|1,-1> + 2|0,0> + |-1,1>) / √6.
 fn graded(text: Str) -> Verdict {
-  grade(ladder.state_of(samples.label("1 1 2 0")), answer.parse(text))
+  grade(ladder.state_of(samples.label("1 1 2 0")).expansion, answer.parse(text))
 }
 
 test "of all the ways to reverse signs, only none and all are accepted" {
@@ -32,7 +32,7 @@ test "of all the ways to reverse signs, only none and all are accepted" {
         if is_reversed { signs.reversed.push(ket) } else { signs.matching.push(ket) }
       }
 
-      expect grade(state, given) == match (signs.matching.size, signs.reversed.size) {
+      expect grade(state.expansion, given) == match (signs.matching.size, signs.reversed.size) {
         (_, 0) => Verdict.correct
         (0, _) => Verdict.correct_but_for_sign
         else => rejection(signs: signs)
@@ -68,7 +68,7 @@ test "a grade doesn't depend on fractions being in lowest terms" {
     "(|1,-1> + 2|0,0>) / √5",
   )
   state = ladder.state_of(samples.label("1 1 2 0"))
-  expect grade(state, unreduced(answer.parse(text))) == graded(text)
+  expect grade(state.expansion, unreduced(answer.parse(text))) == graded(text)
 }
 
 test "a multiple of the state is only scaled wrongly" (numerator: i16, denominator: u16) {
@@ -76,7 +76,8 @@ test "a multiple of the state is only scaled wrongly" (numerator: i16, denominat
   factor = signed_root(numerator, denominator + 1)
   if factor.is_zero() or factor.abs() == Root.one() { return }
 
-  expect grade(state, state.expansion.times(factor)) == rejection(scaling: :overall(factor.abs()))
+  expect grade(state.expansion, state.expansion.times(factor))
+    == rejection(scaling: :overall(factor.abs()))
 }
 
 test "a normalized answer can have the wrong proportions" {

@@ -10,6 +10,7 @@ import ./half { Half }
 import ./ladder
 import ./measurement
 import ./product { Product }
+import ./question { Question }
 import ./sheet { Problem, Submission }
 
 // Adds two quantum spins exactly. Write each number like 1, 3/2 or -0.5.
@@ -24,6 +25,8 @@ type Command =
   | product(j1: Half, j2: Half, m1: Half, m2: Half)
   // check one answer, such as '(|1,0> - |0,1>)/sqrt(2)'
   | check(j1: Half, j2: Half, j: Half, m: Half, answer: cli.AnyText)
+  // check one sum of kets |J,M>, such as '(|1,0> - |0,0>)/sqrt(2)'
+  | check_product(j1: Half, j2: Half, m1: Half, m2: Half, answer: cli.AnyText)
   // check a file of `spins J1 J2`, `state J M` and `NAME: ANSWER` lines
   | grade(sheet: cli.FileOrDash)
 
@@ -61,9 +64,9 @@ fn print_product(label: ProductLabel) {
   Console.print("{derivation.format_product(product)}\n\n{measurement.format_total_spin(product)}")
 }
 
-fn check_answer(label: Label, written: Str) -> u8 {
-  claim any feedback.review(state, text) returned review {
-    state.label == label
+fn check_answer(question: Question, written: Str) -> u8 {
+  claim any feedback.review(solution, text) returned review {
+    solution.question() == question
       and text == written
       and result == if review.outcome is :accepted { 0 } else { 1 }
   }
@@ -72,9 +75,9 @@ fn check_answer(label: Label, written: Str) -> u8 {
     and last Console.print(printed) returned _
     and printed.ends_with("\nAnswer: {review.text}")
 
-  state = ladder.state_of(label)
-  review = feedback.review(state, written)
-  Console.print("{state.format()}\nAnswer: {review.text}")
+  solution = question.solve()
+  review = feedback.review(solution, written)
+  Console.print("{solution.format()}\nAnswer: {review.text}")
   if review.outcome is :accepted { 0 } else { 1 }
 }
 
@@ -85,9 +88,9 @@ fn read_sheet(path: Path?) -> List<Problem> {
   sheet.parse(input.read_all().utf8_lossy())
 }
 
-spec fn is_graded(label: Label, submission: Submission) -> Bool {
-  any feedback.review(state, text) returned review {
-    state.label == label
+spec fn is_graded(question: Question, submission: Submission) -> Bool {
+  any feedback.review(solution, text) returned review {
+    solution.question() == question
       and text == submission.answer
       and Console.print("{submission.student}: {review.text}") returned _
   }
@@ -106,16 +109,16 @@ spec fn is_all_accepted() -> Bool {
 fn grade_problems(problems: [Problem]) -> u8 {
   // There are as many reviews as answers, and each is against its own problem's state.
   claim feedback.review.calls.size == problems.sum(problem => problem.submissions.size)
-  claim before feedback.review(state, text) {
+  claim before feedback.review(solution, text) {
     any problem in problems {
-      problem.label == state.label
+      problem.question == solution.question()
         and any submission in problem.submissions { submission.answer == text }
     }
   }
 
   // Nobody is left out, and each student's feedback is printed beside their own name.
   claim every problem in problems {
-    every submission in problem.submissions { is_graded(problem.label, submission) }
+    every submission in problem.submissions { is_graded(problem.question, submission) }
   }
 
   // The totals are of just those reviews, and are the last thing that's printed.
@@ -140,23 +143,23 @@ fn grade_problems(problems: [Problem]) -> u8 {
     invariant matches_reviews(outcomes)
     invariant is_all_accepted() == outcomes.all(outcome => outcome is :accepted)
     invariant every past in problems[..done] {
-      every submission in past.submissions { is_graded(past.label, submission) }
+      every submission in past.submissions { is_graded(past.question, submission) }
     }
 
-    state = ladder.state_of(problem.label)
-    Console.print("For {state.label.spins}, {state.format()}")
+    solution = problem.question.solve()
+    Console.print("For {problem.question.spins()}, {solution.format()}")
     for at, submission in problem.submissions {
       invariant feedback.review.calls.size
         == problems[..done].sum(past => past.submissions.size) + at
       invariant matches_reviews(outcomes)
       invariant is_all_accepted() == outcomes.all(outcome => outcome is :accepted)
       invariant every past in problems[..done] {
-        every earlier in past.submissions { is_graded(past.label, earlier) }
+        every earlier in past.submissions { is_graded(past.question, earlier) }
       }
 
-      invariant every earlier in problem.submissions[..at] { is_graded(problem.label, earlier) }
+      invariant every earlier in problem.submissions[..at] { is_graded(problem.question, earlier) }
 
-      review = feedback.review(state, submission.answer)
+      review = feedback.review(solution, submission.answer)
       Console.print("{submission.student}: {review.text}")
       outcomes.push(review.outcome)
     }
@@ -183,7 +186,10 @@ fn run(command: Command) -> u8 {
     :derive(j1, j2, j, m) => print_derivation(Label(Spins(j1, j2), j, m))
     :measure(j1, j2, j, m) => print_measurement(Label(Spins(j1, j2), j, m))
     :product(j1, j2, m1, m2) => print_product(ProductLabel(Spins(j1, j2), m1, m2))
-    :check(j1, j2, j, m, written) => return check_answer(Label(Spins(j1, j2), j, m), written.text())
+    :check(j1, j2, j, m, written) =>
+      return check_answer(:state(Label(Spins(j1, j2), j, m)), written.text())
+    :check_product(j1, j2, m1, m2, written) =>
+      return check_answer(:product(ProductLabel(Spins(j1, j2), m1, m2)), written.text())
     :grade(file) => return grade_problems(read_sheet(file.path()))
   }
 
@@ -195,8 +201,8 @@ fn refuse(reason: Str) -> u8 { io.report(2, "spins: {system.unquoted_line(reason
 fn main() -> u8 {
   command = cli.read<Command>("spins", prints_help: false) catch e {
     // A student's answer may be `-h`, and a script would take help's exit code for "accepted".
-    if e.reason is :help and e.command == "check" and e.operand_count > 0 {
-      return refuse("no answer was checked. For help, run just `spins check --help`")
+    if e.reason is :help and e.command is "check" | "check-product" and e.operand_count > 0 {
+      return refuse("no answer was checked. For help, run just `spins {e.command} --help`")
     }
 
     return cli.report(e)

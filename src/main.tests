@@ -186,22 +186,30 @@ test "check doesn't exit with 0 for an answer of --help" with scenarios {
 
 test "no answer that looks like an option exits with 0" with scenarios {
   letters = "abcdefghijklmnopqrstuvwxyzHV?".char_list().map(letter => "{letter}")
-  dashes = each("", "-", "--")
+  (command, dashes) = (each("check", "check-product"), each("", "-", "--"))
   with_tool(
     () => for name in letters + ["help", "version", "completions", "hh", "help=1"] {
       answer = "{dashes}{name}"
       exit_code = if answer is "-h" | "-help" | "--help" { 2 } else { 1 }
-      expect run_command("check 1 1 1 -1 '{answer}'").exit_code == exit_code
-      expect run_command("check 1 1 1 -1 -- '{answer}'").exit_code == 1
+      expect run_command("{command} 1 1 1 -1 '{answer}'").exit_code == exit_code
+      expect run_command("{command} 1 1 1 -1 -- '{answer}'").exit_code == 1
 
       // A script may have left the answer unquoted.
-      expect run_command("check 1 1 1 -1 '|0,0>' '{answer}'").exit_code == 2
+      expect run_command("{command} 1 1 1 -1 '|0,0>' '{answer}'").exit_code == 2
     }
   )
 }
 
 test "help is printed when that's all that's asked for" with scenarios {
-  request = each("--help", "help", "help check", "check -h", "check --help", "derive 1 1 --help")
+  request = each(
+    "--help",
+    "help",
+    "help check",
+    "check -h",
+    "check --help",
+    "check-product -h",
+    "derive 1 1 --help",
+  )
   with_tool(() => {
     result = run_command(request)
     expect result.exit_code == 0 and result.stdout.starts_with("usage: spins ")
@@ -506,5 +514,35 @@ test "J(J+1) doesn't overflow for the largest spins" with scenarios {
   with_tool(() => {
     lines = plain_lines(run_command("product 500000000 500000000 500000000 499999999").stdout)
     expect lines.has("1000000000 1000000001000000000 1/2 = 50.00%")
+  })
+}
+
+test "check-product prints the right sum and the feedback" with scenarios {
+  answer = "√(8/15)|j=3/2, m=1/2> - |1/2,1/2>/√6 - √(3/10) |J=5/2, M=1/2⟩"
+  expected = """
+    |-1/2,1⟩ = √(3/10) |J=5/2, M=1/2⟩ - √(8/15) |J=3/2, M=1/2⟩ + √(1/6) |J=1/2, M=1/2⟩
+    Answer: accepted (every sign is reversed, which is the same state)
+    """
+  with_tool(() => {
+    expect run_command("check-product 3/2 1 -1/2 1 '{answer}'") == printed(expected)
+  })
+}
+
+test "check-product has the exit codes of check" with scenarios {
+  with_tool(() => {
+    expect run_command("check-product 1 1 1 1 '-|2,2>'").exit_code == 0
+    expect run_command("check-product 1 1 1 1 '|1,1>'").exit_code == 1
+    expect run_command("check-product 1 1 1 1 '|J=2,2>'").exit_code == 1
+    expect run_command("check-product 1 1 1 2 '|2,2>'")
+      == refused("m2 = 2 is impossible: |m2| can't exceed j2 = 1")
+    expect run_command("check-product 1 1 1 1 -h")
+      == refused("no answer was checked. For help, run just `spins check-product --help`")
+  })
+}
+
+test "check can't read a named ket" with scenarios {
+  with_tool(() => {
+    expect run_command("check 1/2 1/2 0 0 '|J=0, M=0>'")
+      == unreadable(singlet, 2, "m {half.requirement}")
   })
 }

@@ -9,8 +9,9 @@ import unicode
 import ./coupling { Label, Refusal, Spins }
 import ./half { Half }
 import ./pasted
+import ./question { Question }
 
-pub data Problem { label: Label, submissions: List<Submission> = [] }
+pub data Problem { question: Question, submissions: List<Submission> = [] }
 
 // The answer stays as text, so that one student's typing can't stop the others from being graded.
 pub data Submission { student: Text, answer: Text }
@@ -57,7 +58,7 @@ fn Reader.read_line(edit self, line: Str) {
       (total, projection) = parse_pair(words[1..], "state J M")
       spins = @spins else fail Malformed { reason: "a state needs a `spins` line above it" }
       @finish_problem()
-      @current = Problem { label: Label(spins, total, projection) }
+      @current = Problem { question: :state(Label(spins, total, projection)) }
     }
     else => @read_submission(line)
   }

@@ -4,7 +4,7 @@ import ./written
 
 fn problem(numbers: Str, answers: [(Str, Str)]) -> Problem {
   submissions = answers.map(((student, answer)) => Submission { student, answer })
-  Problem { label: samples.label(numbers), submissions }
+  Problem { question: :state(samples.label(numbers)), submissions }
 }
 
 test "each answer belongs to the spins and the state above it" {
@@ -98,7 +98,7 @@ fn any_sheet(edit rng: Rng) -> (List<Text>, List<Problem>) {
       submissions.push(Submission { student, answer })
     }
 
-    problems.push(Problem { label, submissions })
+    problems.push(Problem { question: :state(label), submissions })
   }
 
   (lines, problems)
