@@ -4,6 +4,7 @@ import ./coupling { Ket, Label, ProductLabel }
 import ./expansion { Expansion }
 import ./grading { Mistakes, Scaling, Signs }
 import ./half { Half }
+import ./product { Product }
 import ./question { Solution }
 
 pub type Outcome = accepted | rejected | unreadable
@@ -56,7 +57,18 @@ fn explain(solution: Solution, given: Expansion, mistakes: Mistakes) -> List<Tex
   }
 
   if mistakes.signs is some(signs) { lines.push(explain_signs(signs)) }
+  if solution is :product(product) and is_right_if_exchanged(product, given) {
+    lines.push("These signs would be right with the spins in the other order.")
+  }
+
   lines
+}
+
+fn is_right_if_exchanged(product: Product, given: Expansion) -> Bool {
+  spec exchanged = product.exchanged_expansion()
+  claim result == (grading.agrees(exchanged, given, 1) or grading.agrees(exchanged, given, -1))
+
+  grading.grade(product.exchanged_expansion(), given) is not :rejected(_)
 }
 
 fn why_forbidden(solution: Solution, ket: Ket) -> Text {

@@ -152,3 +152,52 @@ test "a term that a product state lacks gets the first reason that's true" {
   expect review(solved_product("2 1 0 0"), sum)
     == rejection("Read as: {sum}\nForbidden term: {ket}, because {reason}.")
 }
+
+const other_order = "\n  These signs would be right with the spins in the other order."
+
+// Reverses the sign of each term whose bit is set in `pattern`.
+fn with_signs(sum: Expansion, pattern: Int) -> Expansion {
+  var changed = sum
+  for at, ket in sum.terms.keys() {
+    if ((pattern >> at) & 1) == 1 { changed.set(ket, sum.coefficient(ket).negated()) }
+  }
+
+  changed
+}
+
+// The exchanged problem is derived afresh here, without the program's rule for its signs.
+test "of all the ways to reverse signs, just those of the exchanged spins are told so" {
+  set_time_limit(120s)
+  (j1, j2) = (each(0..5), each(0..5))
+  for label in samples.all_product_labels(j1, j2) {
+    solution = Question.product(label).solve()
+    exchanged = solved_product("{j2}/2 {j1}/2 {label.second} {label.first}")
+    all_reversed = (1 << solution.expansion().terms.size) - 1
+    for pattern in 0..=all_reversed {
+      given = with_signs(solution.expansion(), pattern)
+      is_right = pattern == 0 or pattern == all_reversed
+      is_exchanged = [given, with_signs(given, all_reversed)].has(exchanged.expansion())
+
+      feedback = review(solution, given.format())
+      expect feedback.outcome == if is_right { Outcome.accepted } else { Outcome.rejected }
+      expect feedback.text.contains("Wrong relative signs") == not is_right
+      expect feedback.text.ends_with(other_order) == (is_exchanged and not is_right)
+    }
+  }
+}
+
+test "the order of the spins isn't blamed if anything else is wrong" {
+  solution = solved_product("1 1 1 -1")
+  exchanged = "|2,0>/√6 - |1,0>/√2 + |0,0>/√3"
+  expect review(solution, exchanged).text.ends_with(other_order)
+
+  wrong = each(
+    "2({exchanged})",
+    "{exchanged} + |3,0>",
+    "|2,0>/√6 - |1,0>/√2",
+    "|2,0>/√3 - |1,0>/√2 + |0,0>/√6",
+    "0|0,0>",
+  )
+  feedback = review(solution, wrong)
+  expect feedback.outcome is :rejected and not feedback.text.contains(other_order)
+}

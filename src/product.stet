@@ -1,7 +1,7 @@
 // A product state, written in terms of the combined states. The Clebsch-Gordan coefficients make a
 // real orthogonal matrix, so each one is just read off the combined state that it multiplies.
 import big { Nat }
-import ./coupling { ProductLabel }
+import ./coupling { Ket, ProductLabel }
 import ./expansion { Expansion }
 import ./ladder
 import ./rational { MathBig }
@@ -44,6 +44,25 @@ pub fn Product.new(label: ProductLabel) -> Product {
   }
 
   Product { label, combined_states, expansion: sum, common_denominator }
+}
+
+// Returns the expansion with j1 and j2 exchanged, and m1 and m2, which multiplies each coefficient
+// by (-1)^(j1 + j2 - J).
+pub fn Product.exchanged_expansion(self) -> Expansion {
+  spec highest = @label.spins.first.twice + @label.spins.second.twice
+  claim every ket: Ket { result.terms.has(ket) == @expansion.terms.has(ket) }
+  claim every ket, coefficient in @expansion.terms {
+    result.terms.get(ket)
+      == if (highest - ket.first.twice) % 4 == 0 { coefficient } else { coefficient.negated() }
+  }
+
+  var exchanged = Expansion()
+  for ket, coefficient in @expansion.terms {
+    steps = (@label.spins.highest_total().twice - ket.first.twice) / 2
+    exchanged.set(ket, if steps % 2 == 0 { coefficient } else { coefficient.negated() })
+  }
+
+  exchanged
 }
 
 pub fn Product.format(self) -> Text { "{@label.ket()} = {@expansion.format()}" }
