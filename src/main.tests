@@ -546,3 +546,117 @@ test "check can't read a named ket" with scenarios {
       == unreadable(singlet, 2, "m {half.requirement}")
   })
 }
+
+test "grade notices spins that were taken in the wrong order" with scenarios {
+  input = """
+    spins 1/2 1
+    product 1/2 0
+    Ada: (√2|3/2,1/2> + |1/2,1/2>)/√3
+    Ben: √(2/3)|3/2,1/2> - √(1/3)|1/2,1/2>
+    Cy: √2|3/2,1/2> - |1/2,1/2>
+    Dee: 2/3|3/2,1/2> + 1/3|1/2,1/2>
+    """
+  expected = """
+    For j1 = 1/2 and j2 = 1, |1/2,0⟩ = √(2/3) |J=3/2, M=1/2⟩ + √(1/3) |J=1/2, M=1/2⟩
+    Ada: accepted
+    Ben: rejected
+      Read as: √(2/3) |J=3/2, M=1/2⟩ - √(1/3) |J=1/2, M=1/2⟩
+      Wrong relative signs: the sign is reversed on |J=1/2, M=1/2⟩, but not on |J=3/2, M=1/2⟩.
+      These signs would be right with the spins in the other order.
+    Cy: rejected
+      Read as: √2 |J=3/2, M=1/2⟩ - |J=1/2, M=1/2⟩
+      Wrong scaling: the coefficients are √3 times the size they should be.
+        Their squares add to 3, and not to 1.
+      Wrong relative signs: the sign is reversed on |J=1/2, M=1/2⟩, but not on |J=3/2, M=1/2⟩.
+    Dee: rejected
+      Read as: 2/3 |J=3/2, M=1/2⟩ + 1/3 |J=1/2, M=1/2⟩
+      Wrong scaling: the terms are out of proportion.
+        |J=3/2, M=1/2⟩ should have size √(2/3), and not 2/3.
+        |J=1/2, M=1/2⟩ should have size √(1/3), and not 1/3.
+
+    1 accepted, 3 rejected, 0 unreadable
+    """
+  with_tool(() => {
+    expect run_command("grade -", input: input)
+      == CommandResult { ..printed(expected), exit_code: 1 }
+  })
+}
+
+test "grade says why each term is forbidden in a product state" with scenarios {
+  input = """
+    spins 1 1
+    product 0 0
+    Ada: (|2,0> + |1,0> - |0,0>)/√3
+    Ben: (|3,4> + |0,1> + |2,1> + |2,0>)/2
+    Cy: √(2/3)|2,0> + √(1/3)|0,0>
+    """
+  expected = """
+    For j1 = 1 and j2 = 1, |0,0⟩ = √(2/3) |J=2, M=0⟩ - √(1/3) |J=0, M=0⟩
+    Ada: rejected
+      Read as: √(1/3) |J=2, M=0⟩ + √(1/3) |J=1, M=0⟩ - √(1/3) |J=0, M=0⟩
+      Forbidden term: |J=1, M=0⟩, because its coefficient cancels to zero in this state.
+      Wrong scaling: the terms are out of proportion.
+        |J=2, M=0⟩ should have size √(2/3), and not √(1/3).
+    Ben: rejected
+      Read as: 1/2 |J=3, M=4⟩ + 1/2 |J=0, M=1⟩ + 1/2 |J=2, M=1⟩ + 1/2 |J=2, M=0⟩
+      Forbidden term: |J=3, M=4⟩, because these spins can't add to J = 3.
+      Forbidden term: |J=0, M=1⟩, because a spin of 0 has no M = 1.
+      Forbidden term: |J=2, M=1⟩, because m1 + m2 = 0, but M = 1.
+      Missing term: |J=0, M=0⟩.
+    Cy: rejected
+      Read as: √(2/3) |J=2, M=0⟩ + √(1/3) |J=0, M=0⟩
+      Wrong relative signs: the sign is reversed on |J=0, M=0⟩, but not on |J=2, M=0⟩.
+
+    0 accepted, 3 rejected, 0 unreadable
+    """
+  with_tool(() => {
+    expect run_command("grade -", input: input)
+      == CommandResult { ..printed(expected), exit_code: 1 }
+  })
+}
+
+test "both kinds of problem mix in a sheet, and share its totals" with scenarios {
+  input = """
+    spins 1/2 1/2
+    state 1 1
+    Ada: |1,1>
+    Product: 1/2 1/2
+    Ada: |1,1>
+    Ben: |J=1, M=1>/2 + |1,1>/2
+    state 1 -1
+    Ada: |-1/2,-1/2>
+    """
+  expected = """
+    For j1 = 1/2 and j2 = 1/2, |J=1, M=1⟩ = |1/2,1/2⟩
+    Ada: rejected
+      Read as: |1,1⟩
+      Forbidden term: |1,1⟩, because a spin of 1/2 has no m1 = 1.
+      Missing term: |1/2,1/2⟩.
+
+    For j1 = 1/2 and j2 = 1/2, |1/2,1/2⟩ = |J=1, M=1⟩
+    Ada: accepted
+    Ben: accepted
+
+    For j1 = 1/2 and j2 = 1/2, |J=1, M=-1⟩ = |-1/2,-1/2⟩
+    Ada: accepted
+
+    3 accepted, 1 rejected, 0 unreadable
+    """
+  with_tool(() => {
+    expect run_command("grade -", input: input)
+      == CommandResult { ..printed(expected), exit_code: 1 }
+  })
+}
+
+test "an impossible product state refuses the sheet" with scenarios {
+  input = "spins 1 1/2\nstate 3/2 3/2\nAda: |1,1/2>\nproduct 1 0\nAda: |3/2,1/2>\n"
+  with_tool(() => {
+    expect run_command("grade -", input: input)
+      == refused("line 4: m2 = 0 is impossible: it must differ from j2 = 1/2 by a whole number")
+  })
+}
+
+test "the help describes both product commands, and the heading" with scenarios {
+  usage = each("  product J1 J2 M1 M2 ", "  check-product J1 J2 M1 M2 ANSWER", "`product M1 M2`")
+  with_tool(() => { expect run_command("--help").stdout.contains(usage) })
+}

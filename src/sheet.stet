@@ -4,9 +4,11 @@
 //   spins 1/2 1/2
 //   state 0 0
 //   Ada: (|1/2,-1/2> - |-1/2,1/2>) / sqrt(2)
+//   product 1/2 -1/2
+//   Ada: (|1,0> + |0,0>) / sqrt(2)
 import printf
 import unicode
-import ./coupling { Label, Refusal, Spins }
+import ./coupling { Label, ProductLabel, Refusal, Spins }
 import ./half { Half }
 import ./pasted
 import ./question { Question }
@@ -60,6 +62,12 @@ fn Reader.read_line(edit self, line: Str) {
       @finish_problem()
       @current = Problem { question: :state(Label(spins, total, projection)) }
     }
+    ["product", ..] => {
+      (first, second) = parse_pair(words[1..], "product M1 M2")
+      spins = @spins else fail Malformed { reason: "a product needs a `spins` line above it" }
+      @finish_problem()
+      @current = Problem { question: :product(ProductLabel(spins, first, second)) }
+    }
     else => @read_submission(line)
   }
 }
@@ -79,7 +87,9 @@ fn Reader.read_submission(edit self, line: Str) {
   }
 
   if resembles_heading(name, answer) {
-    fail Malformed { reason: "this looks like a heading, so write `spins J1 J2` or `state J M`" }
+    var reason = "this looks like a heading, so write `spins J1 J2` or `state J M`"
+    if has_word(line, "product") { reason.add(" or `product M1 M2`") }
+    fail Malformed { reason }
   }
 
   edit problem = @current else fail Malformed {
@@ -94,7 +104,7 @@ fn Reader.read_submission(edit self, line: Str) {
 // Whether a line such as "Next state: J=1" or "Stat: 1 0" may have been meant as a heading.
 fn resembles_heading(name: Str, answer: Str) -> Bool {
   if answer.has('|') or not answer.bytes.any(byte => byte.is_digit()) { return false }
-  ends_in_two_numbers(answer) or has_heading_word(name)
+  ends_in_two_numbers(answer) or ["spin", "state", "product"].any(word => has_word(name, word))
 }
 
 fn ends_in_two_numbers(answer: Str) -> Bool {
@@ -103,10 +113,11 @@ fn ends_in_two_numbers(answer: Str) -> Bool {
   half.parse(first) is not none and half.parse(second) is not none
 }
 
-fn has_heading_word(name: Str) -> Bool {
-  seen = pasted.as_seen(name).lower_ascii()
+// The plural counts too.
+fn has_word(text: Str, singular: Str) -> Bool {
+  seen = pasted.as_seen(text).lower_ascii()
   words = unicode.split_where(seen, char => not unicode.is_letter(char))
-  words.any(word => word is "spin" | "spins" | "state" | "states")
+  words.any(word => word.trim_suffix("s") == singular)
 }
 
 fn Reader.finish_problem(edit self) {

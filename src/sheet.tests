@@ -80,10 +80,14 @@ fn any_sheet(edit rng: Rng) -> (List<Text>, List<Problem>) {
   var lines = List<Text>(), problems = List<Problem>()
   for _ in 0..=rng.below(4) {
     (first, second) = (rng.below(4), rng.below(4))
-    labels = samples.all_labels(first, second)
-    label = labels[rng.below(labels.size)]
-    lines.push(any_heading(edit rng, "spins", label.spins.first, label.spins.second))
-    lines.push(any_heading(edit rng, "state", label.total, label.projection))
+    questions = samples.all_labels(first, second).map(label => Question.state(label))
+      + samples.all_product_labels(first, second).map(label => Question.product(label))
+    question = questions[rng.below(questions.size)]
+    lines.push(any_heading(edit rng, "spins", Half { twice: first }, Half { twice: second }))
+    lines.push(match question {
+      :state(label) => any_heading(edit rng, "state", label.total, label.projection)
+      :product(label) => any_heading(edit rng, "product", label.first, label.second)
+    })
 
     var submissions = List<Submission>()
     for _ in 0..rng.below(4) {
@@ -98,7 +102,7 @@ fn any_sheet(edit rng: Rng) -> (List<Text>, List<Problem>) {
       submissions.push(Submission { student, answer })
     }
 
-    problems.push(Problem { question: :state(label), submissions })
+    problems.push(Problem { question, submissions })
   }
 
   (lines, problems)
@@ -195,4 +199,30 @@ test "a name alone doesn't make a line a mistyped heading" {
   answer = each("|0,0>", "no idea", "")
   expect parse("spins 0 0\nstate 0 0\nJo (Ohio State): {answer}")
     == [problem("0 0 0 0", [("Jo (Ohio State)", answer)])]
+}
+
+test "a product heading is refused for the same mistakes as a state's" {
+  expect complaint("product 0 0") == "1: a product needs a `spins` line above it"
+  expect complaint("spins 1 1\n" + each("product 0", "product 1 1 0 0", "PRODUCT: |2,0>"))
+    == "2: expected `product M1 M2`"
+  expect complaint("spins 1 1\nproduct 0 1/3") == "2: 1/3 {half.requirement}"
+  expect complaint("spins 1 1\nproduct 1 0\nspins 2 1\nAda: x")
+    == "4: an answer needs a `spins` line and then a `state` line above it"
+}
+
+test "a mistyped product heading refuses the sheet, and is told how to write one" {
+  heading = each("Products: 1,0", "Next product: m1=1", "2) PRODUCT(b): 1", "Part 2: product 1 0")
+  expect complaint("spins 1 1\nstate 0 0\n{heading}\nBen: |2,1>")
+    == "3: this looks like a heading, so write `spins J1 J2` or `state J M` or `product M1 M2`"
+}
+
+test "a name that's only like a product heading is a student's" {
+  (name, answer) = each(
+    ("Production", "1"),
+    ("Byproduct", "1"),
+    ("Productss", "1"),
+    ("Products", "|0,0>"),
+    ("Jo (product design)", "no idea"),
+  )
+  expect parse("spins 0 0\nstate 0 0\n{name}: {answer}") == [problem("0 0 0 0", [(name, answer)])]
 }
