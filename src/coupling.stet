@@ -204,7 +204,15 @@ pub fn ProductLabel.combined_labels(self) -> List<Label> {
   (highest, projection) = (@spins.highest_total(), @projection())
   lowest = max(@spins.lowest_total().twice, projection.twice.abs())
   count = (highest.twice - lowest) / 2 + 1
-  List.filled_by(count, steps => Label { spins: @spins, total: highest.plus(-steps), projection })
+  labels =
+    List.filled_by(count, steps => Label { spins: @spins, total: highest.plus(-steps), projection })
+  prove every label: Label {
+    if label.spins == @spins and label.projection == projection {
+      labels[(highest.twice - label.total.twice) / 2] == label
+    }
+  }
+
+  labels
 }
 
 // The selection rule that keeps a ket out of a state.

@@ -34,6 +34,14 @@ pub fn Expansion.add_all(edit self, other: Expansion) {
 }
 
 pub fn Expansion.set(edit self, ket: Ket, take coefficient: Root) {
+  claim if (old coefficient).is_zero() {
+    not @terms.has(ket)
+  } else {
+    @terms.get(ket) == old coefficient
+  }
+
+  claim every other: Ket { other == ket or @terms.get(other) == (old @terms).get(other) }
+
   if not coefficient.is_zero() {
     @terms[ket] = coefficient
   } else if @terms.has(ket) {

@@ -1,10 +1,11 @@
 // A product state, written in terms of the combined states. The Clebsch-Gordan coefficients make a
 // real orthogonal matrix, so each one is just read off the combined state that it multiplies.
 import big { Nat }
-import ./coupling { Ket, ProductLabel }
+import ./coupling { Ket, Label, ProductLabel }
 import ./expansion { Expansion }
 import ./ladder
 import ./rational { MathBig }
+import ./root { Root }
 import ./state { State }
 
 pub type Product {
@@ -18,7 +19,11 @@ pub type Product {
 
   // Each one's coefficient is exactly the one that this ket has in it, and there's no other term.
   claim every state in @combined_states {
-    @expansion.terms.get(state.label.ket()) == state.expansion.terms.get(@label.ket())
+    @expansion.terms.get(Ket {
+      first: state.label.total,
+      second: state.label.projection,
+      basis: :combined,
+    }) == state.expansion.terms.get(Ket { first: @label.first, second: @label.second })
   }
 
   claim every ket, _ in @expansion.terms {
@@ -31,11 +36,8 @@ pub type Product {
 pub fn Product.new(label: ProductLabel) -> Product {
   claim result.label == label
 
-  combined_states = label.combined_labels().map(combined => ladder.state_of(combined))
-  var sum = Expansion()
-  for state in combined_states {
-    sum.set(state.label.ket(), state.expansion.coefficient(label.ket()))
-  }
+  combined_states = derive_all(label.combined_labels())
+  sum = read_off(combined_states, label.ket())
 
   probabilities = sum.squares()
   common_denominator = MathBig.common_denominator(probabilities)
@@ -46,18 +48,64 @@ pub fn Product.new(label: ProductLabel) -> Product {
   Product { label, combined_states, expansion: sum, common_denominator }
 }
 
-// Returns the expansion with j1 and j2 exchanged, and m1 and m2, which multiplies each coefficient
-// by (-1)^(j1 + j2 - J).
+fn derive_all(labels: [Label]) -> List<State> {
+  claim result.map(state => state.label) == labels
+
+  labels.map(label => ladder.state_of(label))
+}
+
+// Returns the sum of the states, each times the coefficient that `ket` has in it.
+fn read_off(states: [State], ket: Ket) -> Expansion {
+  proved require every at, state in states {
+    every earlier in states[..at] { earlier.label.total != state.label.total }
+  }
+
+  claim every state in states {
+    result.terms.get(state.label.ket()) == state.expansion.terms.get(ket)
+  }
+
+  claim every term, _ in result.terms {
+    any state in states { state.label.ket() == term }
+  }
+
+  var sum = Expansion()
+  for at, state in states {
+    invariant every done in states[..at] {
+      sum.terms.get(done.label.ket()) == done.expansion.terms.get(ket)
+    }
+
+    invariant every term, _ in sum.terms {
+      any done in states[..at] { done.label.ket() == term }
+    }
+
+    sum.set(state.label.ket(), state.expansion.coefficient(ket))
+  }
+
+  sum
+}
+
+// Exchanging j1 with j2, and m1 with m2, multiplies each coefficient by (-1)^(j1 + j2 - J).
+spec fn Product.exchanged_coefficient(self, ket: Ket, coefficient: Root) -> Root {
+  twice_power = @label.spins.first.twice + @label.spins.second.twice - ket.first.twice
+  if twice_power % 4 == 0 { coefficient } else { coefficient.negated() }
+}
+
 pub fn Product.exchanged_expansion(self) -> Expansion {
-  spec highest = @label.spins.first.twice + @label.spins.second.twice
   claim every ket: Ket { result.terms.has(ket) == @expansion.terms.has(ket) }
   claim every ket, coefficient in @expansion.terms {
-    result.terms.get(ket)
-      == if (highest - ket.first.twice) % 4 == 0 { coefficient } else { coefficient.negated() }
+    result.terms.get(ket) == @exchanged_coefficient(ket, coefficient)
   }
 
   var exchanged = Expansion()
   for ket, coefficient in @expansion.terms {
+    invariant every other: Ket {
+      exchanged.terms.has(other) == (@expansion.terms.has(other) and not _rest.has(other))
+    }
+
+    invariant every done, changed in exchanged.terms {
+      @expansion.terms.get(done) is some(right) and changed == @exchanged_coefficient(done, right)
+    }
+
     steps = (@label.spins.highest_total().twice - ket.first.twice) / 2
     exchanged.set(ket, if steps % 2 == 0 { coefficient } else { coefficient.negated() })
   }
