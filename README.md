@@ -2,7 +2,8 @@
 
 Adds two quantum spins exactly. It derives each combined state by stepwise lowering, keeping every
 Clebsch-Gordan coefficient as the signed square root of a fraction, and checks students' expansions
-against it. Go's math/big does the arithmetic on those fractions, in a sandbox.
+against it. It also works the other way, from a product state to the combined ones. Go's math/big
+does the arithmetic on those fractions, in a sandbox.
 
 Build it with `stet build -o tmp/spins`, which needs Go and a C compiler. If you move the program,
 keep the folder spins.foreign beside it.
@@ -12,7 +13,9 @@ keep the folder spins.foreign beside it.
 | `spins states J1 J2` | every combined state of two spins |
 | `spins derive J1 J2 J M` | a worked derivation of one state, and its measurement probabilities |
 | `spins measure J1 J2 J M` | just the state and its probabilities |
-| `spins check J1 J2 J M ANSWER` | feedback on one answer |
+| `spins product J1 J2 M1 M2` | a product state as a sum of combined states, and the probability of each J |
+| `spins check J1 J2 J M ANSWER` | feedback on one answer for a combined state |
+| `spins check-product J1 J2 M1 M2 ANSWER` | feedback on one answer for a product state |
 | `spins grade SHEET` | feedback on a class's answers, from a file, or `-` for standard input |
 
 It exits with 1 if any answer isn't accepted, and with 2 if the request is impossible or malformed.
@@ -34,10 +37,11 @@ spins: J = 1 is impossible: it must differ from j1 + j2 = 3/2 by a whole number
 ```
 
 ## Checking answers
-A sheet has `spins J1 J2` lines, `state J M` lines and `NAME: ANSWER` lines. Each answer belongs to
-the spins and the state above it. A line that starts with `#` is a comment, unless a digit from 0 to 9
-follows at once. So `# 2` and `#Ada: |1,0>` are comments, `#1042: |1,0>` is the answer of student
-`#1042`, and `#2 singlet` is a bad line, which refuses the sheet.
+A sheet has `spins J1 J2` lines, `state J M` or `product M1 M2` lines, which each start a problem, and
+`NAME: ANSWER` lines. Each answer belongs to the spins and the problem above it. A line that starts
+with `#` is a comment, unless a digit from 0 to 9 follows at once. So `# 2` and `#Ada: |1,0>` are
+comments, `#1042: |1,0>` is the answer of student `#1042`, and `#2 singlet` is a bad line, which
+refuses the sheet.
 
 ```console
 $ tmp/spins grade - <<'END'
@@ -73,9 +77,9 @@ heading could hold. That catches `Stat: 1 -1` and `Problem 2: state 1 -1`, and a
 answers `1 0`, but not one who answers `0.707 0.707`. A heading with a worse typo, such as
 `Stat: 1,-1`, can still pass for a student, and shows only as an unreadable answer.
 
-An answer is a sum of kets, `|m1,m2>`, in any order. It may use whole numbers, decimals, `sqrt` or
-`√`, `*`, `/` and parentheses. A root covers only what comes next, so `√2/3` is always a third of √2,
-even if the student meant `√(2/3)`.
+An answer is a sum of kets in any order, which for a `state` are `|m1,m2>`. It may use whole numbers,
+decimals, `sqrt` or `√`, `*`, `/` and parentheses. A root covers only what comes next, so `√2/3` is
+always a third of √2, even if the student meant `√(2/3)`.
 
 These are ambiguous, and make an answer unreadable, so it's neither accepted nor rejected:
 - Outside a ket, a plus that's followed at once by a minus, since `+-` may stand for ±. With a space
@@ -86,28 +90,86 @@ These are ambiguous, and make an answer unreadable, so it's neither accepted nor
 Work grows quickly with the spins. `measure 100 100 100 0` takes about a second, and
 `measure 500 500 500 0` about a minute.
 
+## Product states
+Given m1 and m2, `product` says which total spins can be measured, and how likely each is.
+
+```console
+$ tmp/spins product 1 1/2 0 -1/2
+The combined states of j1 = 1 and j2 = 1/2 with M = -1/2:
+  |J=3/2, M=-1/2⟩ = √(2/3) |0,-1/2⟩ + √(1/3) |-1,1/2⟩
+  |J=1/2, M=-1/2⟩ = √(1/3) |0,-1/2⟩ - √(2/3) |-1,1/2⟩
+Take the coefficient of |0,-1/2⟩ in each:
+  |0,-1/2⟩ = √(2/3) |J=3/2, M=-1/2⟩ + √(1/3) |J=1/2, M=-1/2⟩
+
+Measuring the total spin gives:
+    J  J(J+1)  probability
+  3/2    15/4  2/3          ≈ 66.67%
+  1/2     3/4  1/3          ≈ 33.33%
+The probabilities add to exactly 1.
+```
+
+In an answer to `check-product`, or under a sheet's `product M1 M2`, a ket is `|J,M>`. It may also be
+written as it's printed, `|J=3/2, M=1/2⟩`, in either case and with any spaces, but with both names
+and in that order. A named ket is unreadable in `check` and under `state`.
+
+```console
+$ tmp/spins check-product 1/2 1 1/2 0 '(√2|3/2,1/2> + |1/2,1/2>)/√3'
+|1/2,0⟩ = √(2/3) |J=3/2, M=1/2⟩ + √(1/3) |J=1/2, M=1/2⟩
+Answer: accepted
+```
+
+Both kinds of problem mix freely in a sheet. Signs follow Condon and Shortley, with the spins in the
+order given, though printed tables put the larger spin first. An answer that would be accepted only
+with the spins exchanged is rejected, and is told so.
+
+```console
+$ tmp/spins grade - <<'END'
+spins 1/2 1
+state 3/2 3/2
+Ada: |1/2,1>
+product 1/2 0
+Ada: √(2/3) |J=3/2, M=1/2> - √(1/3) |J=1/2, M=1/2>
+END
+For j1 = 1/2 and j2 = 1, |J=3/2, M=3/2⟩ = |1/2,1⟩
+Ada: accepted
+
+For j1 = 1/2 and j2 = 1, |1/2,0⟩ = √(2/3) |J=3/2, M=1/2⟩ + √(1/3) |J=1/2, M=1/2⟩
+Ada: rejected
+  Read as: √(2/3) |J=3/2, M=1/2⟩ - √(1/3) |J=1/2, M=1/2⟩
+  Wrong relative signs: the sign is reversed on |J=1/2, M=1/2⟩, but not on |J=3/2, M=1/2⟩.
+  These signs would be right with the spins in the other order.
+
+1 accepted, 1 rejected, 0 unreadable
+```
+
+A product state needs a derivation for every J, so `product 25 25 0 0` takes about three seconds, and
+`product 80 80 0 0` about two minutes.
+
 ## How sure it is
 No proof trusts Go's arithmetic, or needs a fraction to be in lowest terms. None says that a command
 finishes.
 
 **Proved:**
-- A choice of spins, J and M is refused exactly when it's impossible, or the spins add to more than
-  a billion. The rule that's blamed is one that it breaks, and the numbers that are given for the
-  reason are right. Reading the numbers, and putting the reason into words, are only tested.
-- Once an answer is read, it's accepted exactly when its coefficients have the values of the derived
-  state's, or are all their negatives. Reading it is only tested.
+- A choice of spins, with J and M or with m1 and m2, is refused exactly when it's impossible, or the
+  spins add to more than a billion. The rule that's blamed is one that it breaks, and the numbers
+  that are given for the reason are right. Reading the numbers, and putting the reason into words,
+  are only tested.
+- A product state is made from every combined state with M = m1 + m2, and has no other term. Each
+  coefficient is exactly the one, sign included, that its ket has in that combined state.
+- In either kind of problem, once an answer is read, it's accepted exactly when its coefficients
+  have the values of the derived state's, or are all their negatives. Reading it is only tested.
 - Every rejection has a reason, and each reason is true of the answer as it was read. The words that
   explain it are only tested.
   - It lists exactly the terms that are extra or missing. If a selection rule is named for an extra
-    term, the term breaks that rule.
+    term, the term breaks that rule. For a product state, it's the first that the term breaks.
   - Relative signs are blamed exactly when some signs match and some are reversed, and the two lists
     of kets are exact.
   - Scaling is blamed only if a size is wrong. If one factor is named, it fits every term that the
     answer shares with the state. If not, none would, and exactly the wrong sizes are listed.
   - A wrong size goes unmentioned only if the answer has wrong terms, the shared ones are in
     proportion, and its squares add to one. That such an answer is always let off is only tested.
-- Each piece of feedback starts with the verdict that's counted. `check` prints that feedback, and
-  chooses the exit code 0 just if it's accepted.
+- Each piece of feedback starts with the verdict that's counted. `check` and `check-product` print
+  that feedback, and choose the exit code 0 just if it's accepted.
 - Once a sheet is read, `grade` checks every answer against its own problem's state, and prints the
   feedback beside that student's name. Its last line counts those verdicts, and it chooses 0 just if
   all are accepted. The order of the lines, and that none is added or repeated, is only tested.
@@ -120,13 +182,17 @@ ever failed, the program would stop without printing that state.
 
 Only the true Clebsch-Gordan coefficients pass all of those. That's textbook physics, as is the
 formula for J², and neither is proved here. The factor that's named for wrong scaling is checked
-too, after Go has reduced it.
+too, after Go has reduced it. So is every product state, for squares that add to exactly one.
 
 **Only tested:**
 - That a derivation passes its checks. Its result is compared with Racah's formula for every state
   of spins up to 4, and a few up to 50.
 - How states, working and probabilities are printed. Every line of `derive` is compared with one
-  that's made from Racah's formula, for every state of spins up to 5/2, and a few up to 7.
+  that's made from Racah's formula, for every state of spins up to 5/2, and a few up to 7. So is
+  every line of `product`, for spins up to 5/2.
+- Who is told that their signs suit the other order. It's proved that an answer is compared exactly
+  with the product state's terms, each times (-1)^(j1+j2-J). That this is the state of the exchanged
+  spins, and that the line is printed, are tested on every choice of signs for spins up to 2.
 - What a written answer means, on generated answers whose exact values are worked out separately.
   Which answers are ambiguous is tested on those too.
 - Reading a sheet: which lines are comments, mistyped headings or answers, and whose and for which

@@ -27,8 +27,9 @@ type Command =
   | check(j1: Half, j2: Half, j: Half, m: Half, answer: cli.AnyText)
   // check one sum of kets |J,M>, such as '(|1,0> - |0,0>)/sqrt(2)'
   | check_product(j1: Half, j2: Half, m1: Half, m2: Half, answer: cli.AnyText)
-  // check a file of `spins J1 J2`, `state J M`, `product M1 M2` and `NAME: ANSWER` lines, such as
-  // `spins 1 1`, `product 1 1` and `Ada: |2,2>`
+  // check a file of `spins J1 J2`, `state J M`, `product M1 M2` and
+  // `NAME: ANSWER` lines, such as `spins 1 1`, `product 1 1` and
+  // `Ada: |2,2>`
   | grade(sheet: cli.FileOrDash)
 
 Command is cli.Cli
