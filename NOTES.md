@@ -1,9 +1,10 @@
 # Notes
 
 ## Open questions
-- **Should every refusal that lists a sheet's headings list `product M1 M2` too?** An input without
-  the word product has to keep its output, apart from "usage messages", and these weren't taken to
-  be such. So only a mistyped heading that has the word product or products is told of it.
+- **Should a close answer with only some signs reversed still be told of its signs?** Closeness goes
+  by sizes, so `0.707|1/2,-1/2> + 0.707|-1/2,1/2>` is close to the singlet. The ticket on rounding
+  gives a close answer just the `Not exact` line, but it doesn't lift rule 4, and that student does
+  have a mistake in their physics. So they get `Not exact`, and then `Wrong relative signs`.
 
 ## Rules that must always hold
 1. The squared coefficients of every derived state add to exactly one.
@@ -22,6 +23,10 @@
    combined state, and their squares add to exactly one.
 10. An answer is told that its signs suit the spins in the other order just if it's rejected, and is
     exactly the product state of the exchanged spins, or that with every sign reversed.
+11. A close answer is never accepted. That's one with just the right kets, where some size is wrong,
+    and every size is within 0.005 of the right one. A difference of exactly 0.005 is within it.
+12. Closeness is judged exactly, however many digits an answer has. A close answer is told
+    `Not exact` in place of `Wrong scaling`, and no other answer is.
 
 ## Other rules
 - Signs follow Condon and Shortley's convention.
@@ -29,7 +34,8 @@
 - Go does a derivation's arithmetic, and each fraction is copied back for proved code to check.
 - There's no limit on work. Spins near a billion can take hours, and an answer of 100 kB that's built
   to be slow can hold up a sheet for minutes.
-- A decimal is taken exactly as it's written, so 0.707 for √(1/2) is rejected as wrong scaling.
+- A decimal is taken exactly as it's written, so 0.707 for √(1/2) is rejected as not exact.
+- A small coefficient that's rounded to 0 leaves its term missing, so that answer isn't close.
 - A spin or a projection is written as a whole number, a decimal or a fraction over 2, so `6/4` is
   refused.
 - Coefficients are real. An answer with a phase such as `i` is unreadable.
@@ -49,6 +55,7 @@
   character is ignored, and isn't counted in a mistake's position.
 - An unreadable answer is counted apart from the rejected ones, and the rest are still graded.
 - Any other bad line refuses the whole sheet before anyone is graded. So does having no answers.
+- A sheet's refusals that list its headings always list `product` too.
 - In a sheet, a line whose first word is `spins`, `state` or `product`, in any case and with or
   without a colon, is never taken for a student's.
 - A line such as `Next state: J=1` is also taken for a mistyped heading, and refuses the sheet. That's
