@@ -322,7 +322,7 @@ test "a bad sheet is refused before anyone is graded" with scenarios {
 test "a heading with a typo doesn't misgrade those below it" with scenarios {
   above = "spins 1/2 1/2\nstate 1 1\nAda: |1/2,1/2>\n"
   heading = each("Problem 2: state 1 -1", "Stat: 1 -1")
-  reason = "this looks like a heading, so write `spins J1 J2` or `state J M`"
+  reason = "this looks like a heading, so write `spins J1 J2`, `state J M` or `product M1 M2`"
   with_tool(() => {
     expect run_command("grade -", input: "{above}{heading}\nAda: |-1/2,-1/2>\n")
       == refused("line 4: {reason}")
@@ -360,7 +360,7 @@ test "a line that starts with # and a digit can be a bad line" with scenarios {
   input = "spins 1/2 1/2\n#2 singlet\nstate 0 0\nAda: (|1/2,-1/2> - |-1/2,1/2>)/√2\n"
   with_tool(() => {
     expect run_command("grade -", input: input)
-      == refused("line 2: expected `spins J1 J2`, `state J M` or `NAME: ANSWER`")
+      == refused("line 2: expected `spins J1 J2`, `state J M`, `product M1 M2` or `NAME: ANSWER`")
   })
 }
 
@@ -653,6 +653,26 @@ test "an impossible product state refuses the sheet" with scenarios {
   with_tool(() => {
     expect run_command("grade -", input: input)
       == refused("line 4: m2 = 0 is impossible: it must differ from j2 = 1/2 by a whole number")
+  })
+}
+
+test "a sheet's refusals list the product heading too" with scenarios {
+  (input, reason) = each(
+    (
+      "spins 1 1\nprodct 1 1\nAda: |2,2>\n",
+      "line 2: expected `spins J1 J2`, `state J M`, `product M1 M2` or `NAME: ANSWER`",
+    ),
+    (
+      "spins 1 1\nstate 2 2\nProdct: 1 1\nAda: |2,2>\n",
+      "line 3: this looks like a heading, so write `spins J1 J2`, `state J M` or `product M1 M2`",
+    ),
+    (
+      "spins 1 1\nAda: |2,2>\n",
+      "line 2: an answer needs a `spins` line and then a `state` or `product` line above it",
+    ),
+  )
+  with_tool(() => {
+    expect run_command("grade -", input: input) == refused(reason)
   })
 }
 

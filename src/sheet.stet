@@ -79,21 +79,22 @@ fn is_comment(seen: Str) -> Bool {
 }
 
 fn Reader.read_submission(edit self, line: Str) {
-  (name, some(answer)) = line.cut(':')
-    else fail Malformed { reason: "expected `spins J1 J2`, `state J M` or `NAME: ANSWER`" }
+  (name, some(answer)) = line.cut(':') else fail Malformed {
+    reason: "expected `spins J1 J2`, `state J M`, `product M1 M2` or `NAME: ANSWER`",
+  }
 
   if pasted.as_seen(name).is_blank() {
     fail Malformed { reason: "an answer needs a student's name" }
   }
 
   if resembles_heading(name, answer) {
-    var reason = "this looks like a heading, so write `spins J1 J2` or `state J M`"
-    if has_word(line, "product") { reason.add(" or `product M1 M2`") }
-    fail Malformed { reason }
+    fail Malformed {
+      reason: "this looks like a heading, so write `spins J1 J2`, `state J M` or `product M1 M2`",
+    }
   }
 
   edit problem = @current else fail Malformed {
-    reason: "an answer needs a `spins` line and then a `state` line above it",
+    reason: "an answer needs a `spins` line and then a `state` or `product` line above it",
   }
 
   // A name keeps its invisible characters, since some languages spell with them.

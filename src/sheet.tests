@@ -47,13 +47,14 @@ test "an instructor's mistake is reported with its line" {
   expect complaint("spins 1 1/3") == "1: 1/3 {half.requirement}"
   expect complaint("spins 1 1 1") == "1: expected `spins J1 J2`"
   expect complaint("state 1 1") == "1: a state needs a `spins` line above it"
-  expect complaint("Ada |1,0>") == "1: expected `spins J1 J2`, `state J M` or `NAME: ANSWER`"
+  expect complaint("Ada |1,0>")
+    == "1: expected `spins J1 J2`, `state J M`, `product M1 M2` or `NAME: ANSWER`"
   expect complaint(each(" :", "\u{a0}\u{200e}:")) == "1: an answer needs a student's name"
 }
 
 test "new spins don't inherit the last state" {
   expect complaint("spins 1 1\nstate 1 0\nspins 2 1\nAda: x")
-    == "4: an answer needs a `spins` line and then a `state` line above it"
+    == "4: an answer needs a `spins` line and then a `state` or `product` line above it"
 }
 
 test "a heading with a no-break space is still a heading" {
@@ -127,9 +128,11 @@ test "however a name starts, its line is a comment or is read just once" {
   }
 }
 
+const heading_advice =
+  "this looks like a heading, so write `spins J1 J2`, `state J M` or `product M1 M2`"
+
 test "a mistyped heading isn't taken for a student" {
-  expect complaint("spins 1 0\nstate 1 1\nStates: 1 -1\nBen: |-1,0>")
-    == "3: this looks like a heading, so write `spins J1 J2` or `state J M`"
+  expect complaint("spins 1 0\nstate 1 1\nStates: 1 -1\nBen: |-1,0>") == "3: {heading_advice}"
 }
 
 test "a heading that's slightly off refuses the sheet at its line" (seed: u64) {
@@ -143,8 +146,7 @@ test "a heading that's slightly off refuses the sheet at its line" (seed: u64) {
   numbers = written.pick(edit rng, ["1 0", "1/2, 1/2", "J=1 M=0"])
   heading = written.pasted(edit rng, "{before}{word}{after}: {numbers}")
   text = (lines + [heading, "Ben: |0,0>"]).join("\n")
-  expect complaint(text)
-    == "{lines.size + 1}: this looks like a heading, so write `spins J1 J2` or `state J M`"
+  expect complaint(text) == "{lines.size + 1}: {heading_advice}"
 }
 
 test "a heading that keeps its numbers refuses the sheet, whatever its words" (
@@ -161,8 +163,7 @@ test "a heading that keeps its numbers refuses the sheet, whatever its words" (
   at = rng.below(lines.size + 1)
   var mistyped = lines
   mistyped.insert(at, written.pasted(edit rng, "{name}:{gap}{numbers}"))
-  expect complaint(mistyped.join("\n"))
-    == "{at + 1}: this looks like a heading, so write `spins J1 J2` or `state J M`"
+  expect complaint(mistyped.join("\n")) == "{at + 1}: {heading_advice}"
 }
 
 const heading_numbers = ["0", "-1", "+3/2", "−.5", "1000000000"]
@@ -207,13 +208,12 @@ test "a product heading is refused for the same mistakes as a state's" {
     == "2: expected `product M1 M2`"
   expect complaint("spins 1 1\nproduct 0 1/3") == "2: 1/3 {half.requirement}"
   expect complaint("spins 1 1\nproduct 1 0\nspins 2 1\nAda: x")
-    == "4: an answer needs a `spins` line and then a `state` line above it"
+    == "4: an answer needs a `spins` line and then a `state` or `product` line above it"
 }
 
 test "a mistyped product heading refuses the sheet, and is told how to write one" {
   heading = each("Products: 1,0", "Next product: m1=1", "2) PRODUCT(b): 1", "Part 2: product 1 0")
-  expect complaint("spins 1 1\nstate 0 0\n{heading}\nBen: |2,1>")
-    == "3: this looks like a heading, so write `spins J1 J2` or `state J M` or `product M1 M2`"
+  expect complaint("spins 1 1\nstate 0 0\n{heading}\nBen: |2,1>") == "3: {heading_advice}"
 }
 
 test "a name that's only like a product heading is a student's" {
