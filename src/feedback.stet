@@ -101,6 +101,9 @@ fn explain_product_exclusion(label: ProductLabel, ket: Ket) -> Text? {
 
 fn explain_scaling(expected: Expansion, given: Expansion, scaling: Scaling) -> List<Text> {
   match scaling {
+    :inexact => [
+      "Not exact: every size is within 0.005 of the right one, but exact values are wanted.",
+    ]
     :overall(factor) => [
       "Wrong scaling: the coefficients are {factor.format()} times the size they should be.",
       "  Their squares add to {given.sum_of_squares()}, and not to 1.",

@@ -34,13 +34,41 @@ test "each forbidden term has its reason" {
   expect reviewed("|1,-1>/√2 + |3,0> + |2,-2> + |1,1> + |0,0>") == rejection(details)
 }
 
-test "a rounded decimal is scaled wrongly" {
+test "a decimal that's rounded too far is scaled wrongly" {
   details = """
     Read as: 7/10 |1,-1⟩ - 7/10 |-1,1⟩
     Wrong scaling: the coefficients are √(49/50) times the size they should be.
       Their squares add to 49/50, and not to 1.
     """
   expect reviewed("0.7|1,-1> - 0.7|-1,1>") == rejection(details)
+}
+
+const not_exact =
+  "Not exact: every size is within 0.005 of the right one, but exact values are wanted."
+
+test "a close answer may have every sign reversed" {
+  expect reviewed("0.71|-1,1> - 0.71|1,-1>")
+    == rejection("Read as: 71/100 |-1,1⟩ - 71/100 |1,-1⟩\n{not_exact}")
+}
+
+test "rounding doesn't hide wrong relative signs" {
+  details = """
+    Read as: 71/100 |1,-1⟩ + 71/100 |-1,1⟩
+    {not_exact}
+    Wrong relative signs: the sign is reversed on |-1,1⟩, but not on |1,-1⟩.
+    """
+  expect reviewed("0.71|1,-1> + 0.71|-1,1>") == rejection(details)
+}
+
+test "an answer that lacks a term isn't close, even if the term is under 0.005" {
+  solution = solved("5 5 10 0")
+  smallest = samples.ket("5 -5")
+  expect solution.expansion().coefficient(smallest) == samples.signed_root(1, 184_756)
+
+  rest = "{solution.expansion().format()} - {smallest}/√184756"
+  expect review(solution, "{rest} + 0.00{smallest}").text.lines()[2..]
+    == ["  Missing term: |5,-5⟩."]
+  expect review(solution, "{rest} + 0.002{smallest}").text.lines()[2..] == ["  {not_exact}"]
 }
 
 test "proportions and signs are explained separately" {
@@ -61,7 +89,8 @@ test "an answer that can't be read isn't called wrong" {
 }
 
 // What follows is a plain model of the feedback on |J=2, M=0⟩ of two spins of 1, which is
-// (|1,-1⟩ + 2|0,0⟩ + |-1,1⟩) / √6. It uses only Ints.
+// (|1,-1⟩ + 2|0,0⟩ + |-1,1⟩) / √6. It uses only Ints, and floats for closeness, since none of its
+// answers is within a rounding error of that limit.
 const names = ["|1,-1⟩", "|0,0⟩", "|-1,1⟩", "|1,1⟩"]
 const right_numerators = [1, 2, 1, 0]
 
@@ -72,6 +101,12 @@ fn scaling_lines(numerators: [Int], divisor: Int) -> List<Text> {
   shared = [0, 1, 2].filter(at => squares[at] != 0)
   wrong = shared.filter(at => 6 * squares[at] != divisor * right[at])
   first = wrong.first() else return []
+
+  errors =
+    shared.map(at => (F64(squares[at]) / F64(divisor)).sqrt() - (F64(right[at]) / 6.0).sqrt())
+  if shared.size == 3 and squares[3] == 0 and errors.all(error => error.abs() <= 0.005) {
+    return [not_exact]
+  }
 
   if shared.any(at => squares[at] * right[first] != squares[first] * right[at]) {
     return ["Wrong scaling: the terms are out of proportion."] + wrong.map(at => {
@@ -136,6 +171,22 @@ test "every small answer is told just the mistakes that it made" {
   }
 }
 
+// The right sizes are 0.40824… and 0.81649….
+test "every answer in thousandths near the limits is told just the mistakes that it made" {
+  state = solved("1 1 2 0")
+  (first, middle) = (each(0, 403, 404, -408, 413, 414), each(811, 812, -816, 821, 822))
+  for last in [-414, -413, 0, 403, 408] {
+    for extra in 0..=1 {
+      numerators = [first, middle, last, extra]
+      sum = [3, 1, 2, 0].map(at => "{numerators[at]}{names[at]}").join(" + ")
+      feedback = review(state, "({sum}) / 1000")
+      expect feedback.outcome is :rejected
+      expect feedback.text.lines()[2..].join("\n")
+        == mistake_lines(numerators, 1000 * 1000).map(line => "  {line}").join("\n")
+    }
+  }
+}
+
 test "a term that a product state lacks gets the first reason that's true" {
   (ket, reason) = each(
     ("|J=4, M=5⟩", "these spins can't add to J = 4"),
@@ -193,6 +244,7 @@ test "the order of the spins isn't blamed if anything else is wrong" {
 
   wrong = each(
     "2({exchanged})",
+    "1.001({exchanged})",
     "{exchanged} + |3,0>",
     "|2,0>/√6 - |1,0>/√2",
     "|2,0>/√3 - |1,0>/√2 + |0,0>/√6",

@@ -1,5 +1,6 @@
 // Compares a student's expansion with the derived state, and says what's wrong with it.
 import big { Nat }
+import ./closeness
 import ./coupling { Ket }
 import ./expansion { Expansion }
 import ./rational { MathBig, Rational }
@@ -16,6 +17,7 @@ pub data Mistakes {
 }
 
 pub type Scaling =
+  | inexact                  // The answer is close, as one with rounded decimals is.
   | overall(factor: Root)    // Every size is this many times what it should be.
   | uneven(kets: List<Ket>)  // These sizes are wrong, and no one factor would put them right.
 
@@ -124,12 +126,34 @@ spec fn is_scale_excused(expected: Expansion, given: Expansion) -> Bool {
     and any common: Nat { rational.add_to_one(given.squares(), common.value()) }
 }
 
+spec fn is_close_at(expected: Expansion, given: Expansion, ket: Ket) -> Bool {
+  opaque
+
+  expected.terms.get(ket) is some(right)
+    and given.terms.get(ket) is some(written)
+    and closeness.sizes_are_close(right, written)
+}
+
+spec fn is_close_at_every_ket(expected: Expansion, given: Expansion) -> Bool {
+  opaque
+
+  every ket: Ket {
+    if expected.terms.has(ket) or given.terms.has(ket) { is_close_at(expected, given, ket) }
+  }
+}
+
+// It has just the right kets, and a wrong size, but none that's far off. Its signs don't count.
+spec fn is_close(expected: Expansion, given: Expansion) -> Bool {
+  is_close_at_every_ket(expected, given) and any ket: Ket { is_wrong_size(expected, given, ket) }
+}
+
 spec fn is_true_of_scaling(expected: Expansion, given: Expansion, blame: Scaling?) -> Bool {
   opaque
 
   has_wrong_size = any ket: Ket { is_wrong_size(expected, given, ket) }
   match blame {
     none => not has_wrong_size or is_scale_excused(expected, given)
+    some(:inexact) => is_close(expected, given)
     some(:overall(factor)) =>
       has_wrong_size and is_scaled_by(expected, given, ratio_of(factor.signed_square))
     some(:uneven(kets)) => is_out_of_proportion(expected, given)
@@ -165,6 +189,10 @@ pub fn grade(expected: Expansion, given: Expansion) -> Verdict {
   // What's said of the signs and of the scaling is true.
   claim if result is :rejected(found) { is_true_of_signs(expected, given, found.signs) }
   claim if result is :rejected(found) { is_true_of_scaling(expected, given, found.scaling) }
+
+  // A close answer is rejected as inexact, and no other answer is called that.
+  claim (result is :rejected(found) and found.scaling is some(:inexact))
+    == is_close(expected, given)
 
   shared = expected.terms.keys().filter(ket => given.terms.has(ket))
   signs = compare_signs(expected, given, shared)
@@ -245,11 +273,26 @@ fn has_same_size(expected: Expansion, given: Expansion, ket: Ket) -> Bool {
   given.coefficient(ket).square().has_same_value(expected.coefficient(ket).square())
 }
 
+fn has_close_size(expected: Expansion, given: Expansion, ket: Ket) -> Bool {
+  claim if is_shared(expected, given, ket) { result == is_close_at(expected, given, ket) }
+
+  closeness.has_close_size(expected.coefficient(ket), given.coefficient(ket))
+}
+
+fn has_close_terms(expected: Expansion, given: Expansion) -> Bool {
+  claim result == is_close_at_every_ket(expected, given)
+
+  given.kets_not_in(expected).is_empty()
+    and expected.kets_not_in(given).is_empty()
+    and expected.terms.keys().all(ket => has_close_size(expected, given, ket))
+}
+
 // Compares the sizes of the coefficients of the kets that both expansions have.
 fn find_scaling(expected: Expansion, given: Expansion, shared: [Ket]) -> Scaling? {
   proved require every ket: Ket { shared.has(ket) == is_shared(expected, given, ket) }
 
   claim is_true_of_scaling(expected, given, result)
+  claim (result is some(:inexact)) == is_close(expected, given)
 
   spec has_right_sizes = every ket in shared { has_same_size(expected, given, ket) }
   claim if has_right_sizes { result is none }
@@ -261,6 +304,7 @@ fn find_scaling(expected: Expansion, given: Expansion, shared: [Ket]) -> Scaling
 
   wrong = shared.filter(ket => not has_same_size(expected, given, ket))
   if wrong.is_empty() { return none }
+  if has_close_terms(expected, given) { return :inexact }
 
   ratio = squared_ratio(expected, given, wrong[0])
   if shared.any(ket => not squared_ratio(expected, given, ket).has_same_value(ratio)) {

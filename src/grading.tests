@@ -66,18 +66,30 @@ test "a grade doesn't depend on fractions being in lowest terms" {
     "|1,-1> + 2|0,0> + |-1,1>",
     "(2|1,-1> + |0,0> + |-1,1>) / √6",
     "(|1,-1> + 2|0,0>) / √5",
+    "0.41|1,-1> + 0.82|0,0> + |-1,1>/√6",
   )
   state = ladder.state_of(samples.label("1 1 2 0"))
   expect grade(state.expansion, unreduced(answer.parse(text))) == graded(text)
 }
 
 test "a multiple of the state is only scaled wrongly" (numerator: i16, denominator: u16) {
-  state = ladder.state_of(samples.label(each("1 1/2 3/2 3/2", "2 1 1 0")))
+  (numbers, largest_square) = each(("1 1/2 3/2 3/2", 1.0), ("2 1 1 0", 0.4))
+  state = ladder.state_of(samples.label(numbers))
   factor = signed_root(numerator, denominator + 1)
   if factor.is_zero() or factor.abs() == Root.one() { return }
 
-  expect grade(state.expansion, state.expansion.times(factor))
-    == rejection(scaling: :overall(factor.abs()))
+  // No factor of so few digits is near enough to the limit for a float to misjudge it.
+  size = (F64(numerator).abs() / (F64(denominator) + 1.0)).sqrt()
+  error = (size - 1.0).abs() * largest_square.sqrt()
+  scaling = if error <= 0.005 { Scaling.inexact } else { Scaling.overall(factor.abs()) }
+  expect grade(state.expansion, state.expansion.times(factor)) == rejection(scaling: scaling)
+}
+
+test "a multiple of the state is close just if its largest term is" {
+  state = "(|1,-1> + 2|0,0> + |-1,1>) / √6"
+  expect graded("{each("1.006", "-0.994")}{state}") == rejection(scaling: :inexact)
+  expect graded("1.007{state}")
+    == rejection(scaling: :overall(signed_root(1007 * 1007, 1000 * 1000)))
 }
 
 test "a normalized answer can have the wrong proportions" {

@@ -680,3 +680,111 @@ test "the help describes both product commands, and the heading" with scenarios 
   usage = each("  product J1 J2 M1 M2 ", "  check-product J1 J2 M1 M2 ANSWER", "`product M1 M2`")
   with_tool(() => { expect run_command("--help").stdout.contains(usage) })
 }
+
+test "rounded decimals are only inexact" with scenarios {
+  answer = "0.816|1,-1/2> - 0.577|0,1/2>"
+  expected = """
+    |J=1/2, M=1/2⟩ = √(2/3) |1,-1/2⟩ - √(1/3) |0,1/2⟩
+    Answer: rejected
+      Read as: 102/125 |1,-1/2⟩ - 577/1000 |0,1/2⟩
+      Not exact: every size is within 0.005 of the right one, but exact values are wanted.
+    """
+  with_tool(() => {
+    expect run_command("check 1 1/2 1/2 1/2 '{answer}'")
+      == CommandResult { ..printed(expected), exit_code: 1 }
+  })
+}
+
+test "dividing by a rounded root is only inexact" with scenarios {
+  answer = "(|1/2,-1/2> + |-1/2,1/2>)/1.414"
+  expected = """
+    |J=1, M=0⟩ = √(1/2) |1/2,-1/2⟩ + √(1/2) |-1/2,1/2⟩
+    Answer: rejected
+      Read as: 500/707 |1/2,-1/2⟩ + 500/707 |-1/2,1/2⟩
+      Not exact: every size is within 0.005 of the right one, but exact values are wanted.
+    """
+  with_tool(() => {
+    expect run_command("check 1/2 1/2 1 0 '{answer}'")
+      == CommandResult { ..printed(expected), exit_code: 1 }
+  })
+}
+
+test "a product state's answer may mix exact and rounded coefficients" with scenarios {
+  answer = "√(2/3)|J=3/2, M=-1/2> + 0.58|J=1/2, M=-1/2>"
+  expected = """
+    |0,-1/2⟩ = √(2/3) |J=3/2, M=-1/2⟩ + √(1/3) |J=1/2, M=-1/2⟩
+    Answer: rejected
+      Read as: √(2/3) |J=3/2, M=-1/2⟩ + 29/50 |J=1/2, M=-1/2⟩
+      Not exact: every size is within 0.005 of the right one, but exact values are wanted.
+    """
+  with_tool(() => {
+    expect run_command("check-product 1 1/2 0 -1/2 '{answer}'")
+      == CommandResult { ..printed(expected), exit_code: 1 }
+  })
+}
+
+test "a difference of exactly 0.005 is close, and any more isn't" with scenarios {
+  input = """
+    spins 3/2 1/2
+    state 2 1
+    Ada: 0.5|3/2,-1/2> + √(3/4)|1/2,1/2>
+    Ben: 0.505|3/2,-1/2> + √(3/4)|1/2,1/2>
+    Cy: 0.495|3/2,-1/2> + √(3/4)|1/2,1/2>
+    Dee: 0.50500000000000000001|3/2,-1/2> + √(3/4)|1/2,1/2>
+    """
+  expected = """
+    For j1 = 3/2 and j2 = 1/2, |J=2, M=1⟩ = 1/2 |3/2,-1/2⟩ + √(3/4) |1/2,1/2⟩
+    Ada: accepted
+    Ben: rejected
+      Read as: 101/200 |3/2,-1/2⟩ + √(3/4) |1/2,1/2⟩
+      Not exact: every size is within 0.005 of the right one, but exact values are wanted.
+    Cy: rejected
+      Read as: 99/200 |3/2,-1/2⟩ + √(3/4) |1/2,1/2⟩
+      Not exact: every size is within 0.005 of the right one, but exact values are wanted.
+    Dee: rejected
+      Read as: 50500000000000000001/100000000000000000000 |3/2,-1/2⟩ + √(3/4) |1/2,1/2⟩
+      Wrong scaling: the terms are out of proportion.
+        |3/2,-1/2⟩ should have size 1/2, and not 50500000000000000001/100000000000000000000.
+
+    1 accepted, 3 rejected, 0 unreadable
+    """
+  with_tool(() => {
+    expect run_command("grade -", input: input)
+      == CommandResult { ..printed(expected), exit_code: 1 }
+  })
+}
+
+test "an answer with a forbidden or missing term isn't close" with scenarios {
+  input = """
+    spins 1/2 1/2
+    product 1/2 -1/2
+    Ada: 0.71|1,0> + 0.71|0,0>
+    Ben: 0.7|1,0> + 0.7|0,0>
+    Cy: 0.707|1,0>
+    Dee: (|1,0> + |0,0>)/√2 + 0.001|1,1>
+    """
+  expected = """
+    For j1 = 1/2 and j2 = 1/2, |1/2,-1/2⟩ = √(1/2) |J=1, M=0⟩ + √(1/2) |J=0, M=0⟩
+    Ada: rejected
+      Read as: 71/100 |J=1, M=0⟩ + 71/100 |J=0, M=0⟩
+      Not exact: every size is within 0.005 of the right one, but exact values are wanted.
+    Ben: rejected
+      Read as: 7/10 |J=1, M=0⟩ + 7/10 |J=0, M=0⟩
+      Wrong scaling: the coefficients are √(49/50) times the size they should be.
+        Their squares add to 49/50, and not to 1.
+    Cy: rejected
+      Read as: 707/1000 |J=1, M=0⟩
+      Missing term: |J=0, M=0⟩.
+      Wrong scaling: the coefficients are √(499849/500000) times the size they should be.
+        Their squares add to 499849/1000000, and not to 1.
+    Dee: rejected
+      Read as: √(1/2) |J=1, M=0⟩ + √(1/2) |J=0, M=0⟩ + 1/1000 |J=1, M=1⟩
+      Forbidden term: |J=1, M=1⟩, because m1 + m2 = 0, but M = 1.
+
+    0 accepted, 4 rejected, 0 unreadable
+    """
+  with_tool(() => {
+    expect run_command("grade -", input: input)
+      == CommandResult { ..printed(expected), exit_code: 1 }
+  })
+}
