@@ -18,6 +18,14 @@ test "$(tail -n 1 grades)" = '840 accepted, 420 rejected, 0 unreadable'
 test "$(grep -c '^Ben: accepted (every sign is reversed' grades)" = 420
 test "$(grep -c 'Wrong scaling: the coefficients are 2 times' grades)" = 420
 
+# Half a percent too large is always close, and is right at the limit for a state of one term.
+sed -e '/^Ada:/d' -e '/^Ben:/d' -e 's/^Cy: 2/Cy: 1.005/' sheet > close-sheet
+status=0
+"$PROGRAM" grade close-sheet > close-grades || status=$?
+test "$status" = 1
+test "$(tail -n 1 close-grades)" = '0 accepted, 420 rejected, 0 unreadable'
+test "$(grep -c '^  Not exact: ' close-grades)" = 420
+
 # A hundred lowerings lose nothing, though the fractions are far too large for a machine word.
 "$PROGRAM" derive 100 100 100 0 > derivation
 grep -q '^Step 101: lower to M = 0$' derivation
