@@ -87,6 +87,22 @@ These are ambiguous, and make an answer unreadable, so it's neither accepted nor
 - `√` or `sqrt`, then just `1` with no parentheses, then `/` and a digit, with or without spaces,
   since `√1/2` may stand for `√(1/2)`. `√2/2`, `√11/6`, `sqrt(1)/2` and `√1/√2` are read as written.
 
+Exact values are wanted, so a rounded answer is rejected. An answer is *close* if it has just the
+right kets, some coefficient has the wrong size, and every size is within 0.005 of the right one,
+counting a difference of exactly 0.005. That goes by value, however the answer is written. In either
+kind of problem, a close answer is told `Not exact` in place of `Wrong scaling`.
+
+```console
+$ tmp/spins check 1 1/2 1/2 1/2 '0.816|1,-1/2> - 0.577|0,1/2>'
+|J=1/2, M=1/2⟩ = √(2/3) |1,-1/2⟩ - √(1/3) |0,1/2⟩
+Answer: rejected
+  Read as: 102/125 |1,-1/2⟩ - 577/1000 |0,1/2⟩
+  Not exact: every size is within 0.005 of the right one, but exact values are wanted.
+```
+
+That's its only reason, unless just some of its signs are reversed. Rounding can't explain that, so
+`Wrong relative signs` follows.
+
 Work grows quickly with the spins. `measure 100 100 100 0` takes about a second, and
 `measure 500 500 500 0` about a minute.
 
@@ -164,8 +180,12 @@ finishes.
     term, the term breaks that rule. For a product state, it's the first that the term breaks.
   - Relative signs are blamed exactly when some signs match and some are reversed, and the two lists
     of kets are exact.
-  - Scaling is blamed only if a size is wrong. If one factor is named, it fits every term that the
-    answer shares with the state. If not, none would, and exactly the wrong sizes are listed.
+  - Every close answer is rejected as not exact, and no other answer is. Closeness is judged by a
+    formula on the squares of the sizes, with nothing rounded. That the formula means "within 0.005"
+    is tested, on decimals of up to 1,000 places.
+  - Scaling is blamed only if a size is wrong, and the answer isn't close. If one factor is named, it
+    fits every term that the answer shares with the state. If not, none would, and exactly the wrong
+    sizes are listed.
   - A wrong size goes unmentioned only if the answer has wrong terms, the shared ones are in
     proportion, and its squares add to one. That such an answer is always let off is only tested.
 - Each piece of feedback starts with the verdict that's counted. `check` and `check-product` print
