@@ -33,13 +33,11 @@ pub proof fn close_roots_lie_between(size: Int, square: Int, gap: Int) {
   claim roots_are_within(size * size, square, gap * gap)
     == (lowest * lowest <= square <= highest * highest)
 
+  // The definition tests a quadratic in `square`, whose zeros are the squares of size ± gap.
   excess = size * size + square - gap * gap
   (low, high) = ((size - gap) * (size - gap), highest * highest)
   prove excess * excess - 4 * (size * size) * square == (square - low) * (square - high)
   positive_outside_zeros(square, low, high)
-  prove if size >= gap and square < low { excess > 0 }
-  prove if size < gap and square < low { excess <= 0 }
-  prove if square > high { excess > 0 }
 }
 
 proof fn positive_outside_zeros(x: Int, low: Int, high: Int) {
@@ -64,7 +62,5 @@ fn is_root_within(a: Integer, b: Integer, limit: Integer) -> Bool {
 
   excess = a.add(b).sub(limit)
   (left, right) = (excess.mul(excess), a.mul_int(4).mul(b))
-  prove left.value() == excess.value() * excess.value()
-  prove right.value() == 4 * a.value() * b.value()
   excess.sign() <= 0 or left.compare(right) <= 0
 }
