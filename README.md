@@ -174,25 +174,27 @@ finishes.
   coefficient is exactly the one, sign included, that its ket has in that combined state.
 - In either kind of problem, once an answer is read, it's accepted exactly when its coefficients
   have the values of the derived state's, or are all their negatives. Reading it is only tested.
-- Every rejection has a reason, and each reason is true of the answer as it was read. The words that
-  explain it are only tested.
-  - It lists exactly the terms that are extra or missing. If a selection rule is named for an extra
-    term, the term breaks that rule. For a product state, it's the first that the term breaks.
-  - Relative signs are blamed exactly when some signs match and some are reversed, and the two lists
-    of kets are exact.
+- A reason is found for every rejection, and each is true of the answer as it was read. That every
+  reason is then printed, with the right words and numbers, is only tested.
+  - A term is called forbidden or missing exactly when it is. If a selection rule is named, the term
+    breaks that rule. For a product state, it's the first rule that the term breaks.
+  - Relative signs are blamed exactly when some signs match and some are reversed, and the right
+    kets are named as each.
   - Every close answer is rejected as not exact, and no other answer is. Closeness is judged by a
     formula on the squares of the sizes, with nothing rounded. That the formula means "within 0.005"
-    is tested, on decimals of up to 1,000 places.
-  - Scaling is blamed only if a size is wrong, and the answer isn't close. If one factor is named, it
-    fits every term that the answer shares with the state. If not, none would, and exactly the wrong
-    sizes are listed.
-  - A wrong size goes unmentioned only if the answer has wrong terms, the shared ones are in
-    proportion, and its squares add to one. That such an answer is always let off is only tested.
-- Each piece of feedback starts with the verdict that's counted. `check` and `check-product` print
-  that feedback, and choose the exit code 0 just if it's accepted.
+    is only tested, on decimals of up to 1,000 places.
+  - Scaling is blamed only if a size is wrong, and the answer isn't close. If a factor is named,
+    every term that the answer shares with the state is off by that factor. If the terms are called
+    out of proportion, no one factor fits them all, and exactly the wrong sizes are listed.
+  - A wrong size goes unmentioned only if the answer has forbidden or missing terms, its other terms
+    are in proportion, and all its squares add to one. That such an answer is never blamed for
+    scaling is only tested.
+- The verdict that a student reads, whether accepted, rejected or unreadable, is the one that's
+  counted. `check` and `check-product` print it, and choose the exit code 0 just if it's accepted.
 - Once a sheet is read, `grade` checks every answer against its own problem's state, and prints the
-  feedback beside that student's name. Its last line counts those verdicts, and it chooses 0 just if
-  all are accepted. The order of the lines, and that none is added or repeated, is only tested.
+  feedback beside that student's name. Its last line counts the verdicts, and it chooses the exit
+  code 0 just if all are accepted. That each answer is reported and counted exactly once, in order
+  and under its own problem, is only tested.
 
 **Checked on every derived state,** by checks that are proved to let nothing else through. If one
 ever failed, the program would stop without printing that state.
@@ -201,8 +203,10 @@ ever failed, the program would stop without printing that state.
 - The term with the highest m1 is positive.
 
 Only the true Clebsch-Gordan coefficients pass all of those. That's textbook physics, as is the
-formula for J², and neither is proved here. The factor that's named for wrong scaling is checked
-too, after Go has reduced it. So is every product state, for squares that add to exactly one.
+formula for J², and neither is proved here.
+
+Two more things are checked on every call: that a product state's squared coefficients add to exactly
+one, and that the factor for wrong scaling keeps its value when Go reduces it.
 
 **Only tested:**
 - That a derivation passes its checks. Its result is compared with Racah's formula for every state
