@@ -788,3 +788,30 @@ test "an answer with a forbidden or missing term isn't close" with scenarios {
       == CommandResult { ..printed(expected), exit_code: 1 }
   })
 }
+
+test "a comment that ends in an unusual line break hides nobody" with scenarios {
+  input = "spins 1/2 1/2\nstate 1 1\r\nAda: |1/2,1/2>\n"
+    + "# late\rBen: |-1/2,-1/2>\r# later\u{2028}Cy: |-1/2,-1/2>\u{2029}"
+    + "# next\u{c}state 1 -1\u{85}# last\u{b}Åsa: |-1/2,-1/2>\r"
+  expected = """
+    For j1 = 1/2 and j2 = 1/2, |J=1, M=1⟩ = |1/2,1/2⟩
+    Ada: accepted
+    Ben: rejected
+      Read as: |-1/2,-1/2⟩
+      Forbidden term: |-1/2,-1/2⟩, because m1 + m2 = -1, but M = 1.
+      Missing term: |1/2,1/2⟩.
+    Cy: rejected
+      Read as: |-1/2,-1/2⟩
+      Forbidden term: |-1/2,-1/2⟩, because m1 + m2 = -1, but M = 1.
+      Missing term: |1/2,1/2⟩.
+
+    For j1 = 1/2 and j2 = 1/2, |J=1, M=-1⟩ = |-1/2,-1/2⟩
+    Åsa: accepted
+
+    2 accepted, 2 rejected, 0 unreadable
+    """
+  with_tool(() => {
+    expect run_command("grade -", input: input)
+      == CommandResult { ..printed(expected), exit_code: 1 }
+  })
+}
