@@ -104,7 +104,8 @@ test "an answer means what school algebra says" (seed: u64) {
 test "a pasted answer means what it looks like" (seed: u64) {
   var rng = random.new(seed)
   answer = written.any_answer(edit rng, 3)
-  expect misreading(written.pasted(edit rng, clarified(answer.text)), answer.values) is none
+  text = written.pasted(edit rng, clarified(answer.text), written.line_breaks)
+  expect misreading(text, answer.values) is none
 }
 
 const plus_minus = "+- is ambiguous, so write + or -"
@@ -130,7 +131,7 @@ test "a well-formed answer is unreadable just at its first ambiguity" (seed: u64
   for depth in 1..=5 {
     for _ in 0..4 {
       answer = written.any_answer(edit rng, depth)
-      found = problem(written.pasted(edit rng, answer.text))
+      found = problem(written.pasted(edit rng, answer.text, written.line_breaks))
 
       // Unlike roots may be met first.
       expect found == first_ambiguity(answer.text)
@@ -237,7 +238,7 @@ test "but for its kets' names, an answer is read alike in either basis" (seed: u
   var rng = random.new(seed)
   for depth in 1..=4 {
     answer = written.any_answer(edit rng, depth)
-    text = written.pasted(edit rng, answer.text)
+    text = written.pasted(edit rng, answer.text, written.line_breaks)
     expect reading(text, :combined).replace("J=", "").replace(" M=", "") == reading(text, :product)
   }
 }

@@ -380,15 +380,16 @@ test "every line but a blank, a comment or a heading is reported and counted onc
   lines: List<Line>,
   seed: u64,
 ) with scenarios {
-  var rng = random.new(seed), input = "spins 0 0\nstate 0 0\nFirst: |0,0>\n"
+  var rng = random.new(seed), texts: List<Text> = ["spins 0 0", "state 0 0", "First: |0,0>"]
   var names: List<Text> = ["First"]
   for line in lines {
     text = written.pasted(edit rng, line.text)
-    input.add("{text}\n")
+    texts.push(text)
     (name, _) = text.trim_prefix("\u{feff}").cut(':')
     if line.is_answer { names.push(printf.replace_control_chars(unicode.trim(name))) }
   }
 
+  input = written.joined(edit rng, texts)
   with_tool(() => {
     report = run_command("grade -", input: input).stdout.lines()
     expect report.filter_map(line => line.strip_suffix(": accepted")).join("\n") == names.join("\n")

@@ -113,6 +113,25 @@ test "each answer belongs to the headings that can be seen above it" (seed: u64)
   var rng = random.new(seed)
   (lines, problems) = any_sheet(edit rng)
   expect parse(lines.join(each("\n", "\r\n"))) == problems
+  expect parse(written.joined(edit rng, lines)) == problems
+}
+
+test "a refusal's line number counts every kind of line ending once" (seed: u64) {
+  var rng = random.new(seed)
+  (lines, _) = any_sheet(edit rng)
+  at = rng.below(lines.size + 1)
+  var mistyped = lines
+  mistyped.insert(at, "spins 1")
+  expect complaint(written.joined(edit rng, mistyped)) == "{at + 1}: expected `spins J1 J2`"
+}
+
+test "a character ends a line just if it's a line break" {
+  for code in 0..=0x3000 {
+    char = Char.of(u32(code)) else panic("these are all below the surrogates")
+    is_break = written.line_breaks.contains("{char}")
+    expect complaint("# late{char}spins 1")
+      == if is_break { "2: expected `spins J1 J2`" } else { "none" }
+  }
 }
 
 test "however a name starts, its line is a comment or is read just once" {
@@ -185,7 +204,8 @@ test "an answer is taken for a heading just if it has no ket and ends in two num
 }
 
 test "nothing else in an answer makes a line a heading" (answer: Text) {
-  line = each(answer.replace("\n", " "), "1 0", "1 0 or so", "the state is 1/2")
+  parts = unicode.split_where(answer, char => written.line_breaks.contains("{char}"))
+  line = each(parts.join(" "), "1 0", "1 0 or so", "the state is 1/2")
   text = "spins 0 0\nstate 0 0\nSpinelli: {line}"
   seen = pasted.as_seen(line)
   numbers = seen.words().list().last_items(2).count(word => half.parse(word) is not none)
