@@ -15,8 +15,8 @@
 5. A rejected answer is always told why, and every reason is true of it and of its own problem.
 6. An impossible combination of spins or projections is refused with a true reason. A possible one
    isn't refused.
-7. Every line of a graded sheet is blank, a comment, a heading or an answer that's reported and
-   counted once.
+7. However a sheet's lines end, each is blank, a comment, a heading or an answer that's reported and
+   counted once, or else the sheet is refused.
 8. An ambiguous answer is neither accepted nor rejected, whatever was meant by it, and the rest of
    the class is still graded. Rules 3 and 4 are about answers that can be read.
 9. Each coefficient of a product state is exactly the one, sign included, that its ket has in that

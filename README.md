@@ -43,6 +43,9 @@ with `#` is a comment, unless a digit from 0 to 9 follows at once. So `# 2` and 
 comments, `#1042: |1,0>` is the answer of student `#1042`, and `#2 singlet` is a bad line, which
 refuses the sheet.
 
+A line ends with LF, CR LF, a lone CR, a vertical tab, a form feed, U+0085, U+2028 or U+2029, in any
+mix, and a refusal's line number counts them all. In an answer on the command line, they're spaces.
+
 ```console
 $ tmp/spins grade - <<'END'
 spins 1/2 1/2
@@ -219,8 +222,8 @@ one, and that the factor for wrong scaling keeps its value when Go reduces it.
   spins, and that the line is printed, are tested on every choice of signs for spins up to 2.
 - What a written answer means, on generated answers whose exact values are worked out separately.
   Which answers are ambiguous is tested on those too.
-- Reading a sheet: which lines are comments, mistyped headings or answers, and whose and for which
-  problem the answers are.
+- Reading a sheet: where its lines end, which are comments, mistyped headings or answers, and whose
+  and for which problem the answers are.
 - The way from the command line to each command, and from the code that it chooses to the exit.
 - The words of refusals and of feedback, against plain models, for small spins and for over a
   thousand answers to one problem. Whole sheets are generated and graded too.

@@ -1,6 +1,24 @@
 // Text from a word processor, a web page or a joined file has characters that its reader can't see.
 import unicode
 
+// CR LF comes before CR, so that it's taken for one break.
+const other_line_breaks: List<Text> = [
+  "\r\n",
+  "\r",
+  "\u{b}",
+  "\u{c}",
+  "\u{85}",
+  "\u{2028}",
+  "\u{2029}",
+]
+
+// Makes every kind of line break an LF.
+pub fn with_plain_breaks(text: Str) -> Text {
+  var plain: Text = text
+  for line_break in other_line_breaks { plain = plain.replace(line_break, "\n") }
+  plain
+}
+
 // Drops what's invisible, and makes a typeset minus a plain one. Any space or line break becomes
 // a plain space.
 pub fn as_seen(text: Str) -> Text {

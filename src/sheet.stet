@@ -26,8 +26,9 @@ data Malformed { reason: Text }
 type Reader { finished: List<Problem> = [], spins: Spins? = none, current: Problem? = none }
 
 pub fn parse(text: Str) -> List<Problem> {
+  plain = pasted.with_plain_breaks(text)
   var reader = Reader {}
-  for index, line in text.lines() {
+  for index, line in plain.lines() {
     // Where files were joined, any line may start with a byte order mark.
     reader.read_line(line.trim_prefix("\u{feff}")) catch e {
       reason = match e {
