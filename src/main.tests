@@ -304,9 +304,27 @@ test "each student's verdict, the totals and the exit code follow the sheet" (cl
 
 test "grade reads a file, even with a byte that isn't UTF-8" with scenarios {
   with_tool(() => {
-    scenarios.write_file("class", concat(["spins 0 0\nstate 0 0\nZo", [0xeb], ": |0,0>"]))
+    scenarios.write_file("class", concat(["spins 0 0\nstate 0 0\n# Zo", [0xeb], "\nZoë: |0,0>"]))
     result = run_command("grade class")
-    expect result.exit_code == 0 and result.stdout.contains("Zo\u{fffd}: accepted\n")
+    expect result.exit_code == 0 and result.stdout.contains("Zoë: accepted\n")
+  })
+}
+
+const encoding_advice = "this name isn't UTF-8, so save the sheet as UTF-8"
+
+test "a name that isn't UTF-8 refuses the sheet" with scenarios {
+  // These are Иван and Олег in Windows-1251, and Zoë in Latin-1.
+  russian = concat([
+    "spins 1/2 1/2\nstate 1 1\n",
+    [0xc8, 0xe2, 0xe0, 0xed],
+    ": |1/2,1/2>\n",
+    [0xce, 0xeb, 0xe5, 0xe3],
+    ": |-1/2,-1/2>\n",
+  ])
+  with_tool(() => {
+    expect run_command("grade -", input: russian) == refused("line 3: {encoding_advice}")
+    scenarios.write_file("class", concat(["spins 0 0\nstate 0 0\nZo", [0xeb], ": |0,0>"]))
+    expect run_command("grade class") == refused("line 3: {encoding_advice}")
   })
 }
 
