@@ -328,6 +328,74 @@ test "a name that isn't UTF-8 refuses the sheet" with scenarios {
   })
 }
 
+// Alone, 0x85 isn't a line break, and 0xa0 isn't a space. The longer ones are a character that's
+// cut off, an overlong colon, a surrogate and a code that's too high.
+const invalid_sequences: List<List<u8>> = [
+  [0x85],
+  [0xa0],
+  [0xff],
+  [0xe2, 0x80],
+  [0xc0, 0xba],
+  [0xed, 0xa0, 0x80],
+  [0xf4, 0x90, 0x80, 0x80],
+]
+
+// Returns every way to put invalid bytes into the text.
+fn damaged(text: Str) -> List<List<u8>> {
+  var versions = List<List<u8>>()
+  for bytes in invalid_sequences {
+    for at in 0..=text.size {
+      versions.push(concat([text.bytes[..at], bytes, text.bytes[at..]]))
+    }
+  }
+
+  versions
+}
+
+fn grade_line(line: [u8]) -> CommandResult {
+  run_command("grade -", input: concat(["spins 0 0\nstate 0 0\n", line, "\nBen: |0,0>"]))
+}
+
+test "a name is reported as it was saved, or else the sheet is refused" with scenarios {
+  name = each("Ada", "#1042", "Олег", "李 \u{fffd}")
+  with_tool(() => {
+    expect grade_line("{name}: |0,0>").stdout.contains("\n{name}: accepted\n")
+    for bytes in damaged(name) {
+      result = grade_line(concat([bytes, ": |0,0>"]))
+      is_comment = bytes[0] == '#' and not bytes[1].is_digit()
+      expect result
+        == if is_comment { grade_line("") } else { refused("line 3: {encoding_advice}") }
+    }
+  })
+}
+
+test "invalid bytes are ignored in a comment, and spoil just their own answer" with scenarios {
+  with_tool(() => {
+    for bytes in damaged(" Ada: x") { expect grade_line(concat(["#", bytes])) == grade_line("") }
+    for bytes in damaged(" |0,0⟩ ") {
+      report = grade_line(concat(["Ada:", bytes])).stdout.lines()
+      expect report[1].starts_with("Ada: unreadable at character ")
+      expect report[2..] == ["Ben: accepted", "", "1 accepted, 0 rejected, 1 unreadable"]
+    }
+  })
+}
+
+test "a line's encoding is blamed only if nothing else is wrong with it" with scenarios {
+  (above, name, rest, reason) = each(
+    ("", "Ada", ": |0,0>", "line 1: an answer needs a `spins` line"),
+    ("spins 0 0\nstate 0 0\n", "Ada", " |0,0>", "line 3: expected `spins J1 J2`, `state J M`"),
+    ("spins 0 0\nstate 0 0\n", "Stat", ": 0 0", "line 3: this looks like a heading"),
+    ("spins 0 0\nstate 0 0\n", "", " state: J=0", "line 3: this looks like a heading"),
+    ("spins 0 0\nstate ", "", ": |0,0> 0", "line 2: expected `state J M`"),
+  )
+  with_tool(() => {
+    for bytes in damaged(name) {
+      result = run_command("grade -", input: concat([above, bytes, rest]))
+      expect result.exit_code == 2 and result.stderr.starts_with("spins: {reason}")
+    }
+  })
+}
+
 test "a bad sheet is refused before anyone is graded" with scenarios {
   with_tool(() => {
     expect run_command("grade -", input: "spins 0 0\nstate 0 0\nAda: |0,0>\nstate 0 1")
