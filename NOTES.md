@@ -55,6 +55,8 @@
   character is ignored, and isn't counted in a mistake's position.
 - An unreadable answer is counted apart from the rejected ones, and the rest are still graded.
 - Any other bad line refuses the whole sheet before anyone is graded. So does having no answers.
+- A refusal names the first bad line, and blames a name that isn't UTF-8 only if nothing else is wrong
+  with that line. A name with U+FFFD itself, saved as UTF-8, is graded.
 - A sheet's refusals that list its headings always list `product` too.
 - In a sheet, a line whose first word is `spins`, `state` or `product`, in any case and with or
   without a colon, is never taken for a student's.

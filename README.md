@@ -46,6 +46,9 @@ refuses the sheet.
 A line ends with LF, CR LF, a lone CR, a vertical tab, a form feed, U+0085, U+2028 or U+2029, in any
 mix, and a refusal's line number counts them all. In an answer on the command line, they're spaces.
 
+Save a sheet as UTF-8. A student's name with any byte that isn't valid UTF-8 refuses the sheet. Such
+a byte is ignored in a comment, and in an answer it makes just that answer unreadable.
+
 ```console
 $ tmp/spins grade - <<'END'
 spins 1/2 1/2
@@ -222,8 +225,8 @@ one, and that the factor for wrong scaling keeps its value when Go reduces it.
   spins, and that the line is printed, are tested on every choice of signs for spins up to 2.
 - What a written answer means, on generated answers whose exact values are worked out separately.
   Which answers are ambiguous is tested on those too.
-- Reading a sheet: where its lines end, which are comments, mistyped headings or answers, and whose
-  and for which problem the answers are.
+- Reading a sheet: where its lines end, which are comments, mistyped headings or answers, whose and
+  for which problem the answers are, and what happens to bytes that aren't UTF-8.
 - The way from the command line to each command, and from the code that it chooses to the exit.
 - The words of refusals and of feedback, against plain models, for small spins and for over a
   thousand answers to one problem. Whole sheets are generated and graded too.

@@ -85,9 +85,7 @@ fn check_answer(question: Question, written: Str) -> u8 {
 
 fn read_sheet(path: Path?) -> List<Problem> {
   input = io.reader_or_stdin(path)
-
-  // A byte that isn't UTF-8 makes just the answer that it's in unreadable.
-  sheet.parse(input.read_all().utf8_lossy())
+  sheet.parse(input.read_all())
 }
 
 spec fn is_graded(question: Question, submission: Submission) -> Bool {

@@ -12,9 +12,9 @@ const other_line_breaks: List<Text> = [
   "\u{2029}",
 ]
 
-// Makes every kind of line break an LF.
-pub fn with_plain_breaks(text: Str) -> Text {
-  var plain: Text = text
+// Makes every kind of line break an LF. The bytes needn't all be UTF-8.
+pub fn with_plain_breaks(bytes: [u8]) -> List<u8> {
+  var plain: List<u8> = bytes
   for line_break in other_line_breaks { plain = plain.replace(line_break, "\n") }
   plain
 }

@@ -25,12 +25,13 @@ data Malformed { reason: Text }
 // `current` is the problem that answers are being added to.
 type Reader { finished: List<Problem> = [], spins: Spins? = none, current: Problem? = none }
 
-pub fn parse(text: Str) -> List<Problem> {
-  plain = pasted.with_plain_breaks(text)
+// This takes bytes, since what happens to one that isn't UTF-8 depends on where it is.
+pub fn parse(bytes: [u8]) -> List<Problem> {
+  plain = pasted.with_plain_breaks(bytes)
   var reader = Reader {}
   for index, line in plain.lines() {
     // Where files were joined, any line may start with a byte order mark.
-    reader.read_line(line.trim_prefix("\u{feff}")) catch e {
+    reader.read_line(line.strip_prefix("\u{feff}") else line) catch e {
       reason = match e {
         Refusal(refusal) => refusal.reason()
         Malformed(malformed) => malformed.reason
@@ -44,8 +45,8 @@ pub fn parse(text: Str) -> List<Problem> {
   reader.finished
 }
 
-fn Reader.read_line(edit self, line: Str) {
-  seen = pasted.as_seen(line)
+fn Reader.read_line(edit self, line: [u8]) {
+  seen = pasted.as_seen(line.utf8_lossy())
   if seen.is_blank() or is_comment(seen) { return }
 
   // If "State: 1 0" were taken for a student, the answers below it would get the wrong problem.
@@ -79,11 +80,13 @@ fn is_comment(seen: Str) -> Bool {
   rest.get(0) is not some('0'..='9')
 }
 
-fn Reader.read_submission(edit self, line: Str) {
-  (name, some(answer)) = line.cut(':') else fail Malformed {
+fn Reader.read_submission(edit self, line: [u8]) {
+  (name_bytes, some(answer_bytes)) = line.cut(':') else fail Malformed {
     reason: "expected `spins J1 J2`, `state J M`, `product M1 M2` or `NAME: ANSWER`",
   }
 
+  // A byte that isn't UTF-8 makes just the answer that it's in unreadable.
+  (name, answer) = (name_bytes.utf8_lossy(), answer_bytes.utf8_lossy())
   if pasted.as_seen(name).is_blank() {
     fail Malformed { reason: "an answer needs a student's name" }
   }
@@ -96,6 +99,11 @@ fn Reader.read_submission(edit self, line: Str) {
 
   edit problem = @current else fail Malformed {
     reason: "an answer needs a `spins` line and then a `state` or `product` line above it",
+  }
+
+  // This comes last, so that any other mistake in the line is the one that's reported.
+  if name_bytes.utf8() is none {
+    fail Malformed { reason: "this name isn't UTF-8, so save the sheet as UTF-8" }
   }
 
   // A name keeps its invisible characters, since some languages spell with them.
