@@ -902,3 +902,51 @@ test "a comment that ends in an unusual line break hides nobody" with scenarios 
       == CommandResult { ..printed(expected), exit_code: 1 }
   })
 }
+
+test "a word processor's en dash is a minus" with scenarios {
+  expected = """
+    |J=1, M=-1⟩ = |-1/2,-1/2⟩
+    Answer: accepted (every sign is reversed, which is the same state)
+    """
+  with_tool(() => {
+    expect run_command("check 1/2 1/2 0 0 '(|1/2,-1/2> – |-1/2,1/2>)/√2'")
+      == printed("{singlet}\nAnswer: accepted")
+    expect run_command("check 1/2 1/2 1 –1 '–|–1/2,\u{2028}–1/2>'") == printed(expected)
+  })
+}
+
+test "in a sheet, an en dash is a minus outside a name, and an em dash isn't" with scenarios {
+  input = """
+    spins 1/2 1/2
+    state 0 0
+    Ada: (|1/2,-1/2> – |-1/2,1/2>)/√2
+    Ben: (|1/2,-1/2>+–|-1/2,1/2>)/√2
+    Cy: (|1/2,-1/2> — |-1/2,1/2>)/√2
+    state 1 –1
+    Dee–Ann: |–1/2,−1/2>
+    """
+  expected = """
+    For j1 = 1/2 and j2 = 1/2, {singlet}
+    Ada: accepted
+    Ben: unreadable at character 12 of the answer: +- is ambiguous, so write + or -
+    Cy: unreadable at character 13 of the answer: expected `)`
+
+    For j1 = 1/2 and j2 = 1/2, |J=1, M=-1⟩ = |-1/2,-1/2⟩
+    Dee–Ann: accepted
+
+    2 accepted, 0 rejected, 2 unreadable
+    """
+  with_tool(() => {
+    expect run_command("grade -", input: input)
+      == CommandResult { ..printed(expected), exit_code: 1 }
+  })
+}
+
+test "a mistyped heading with an en dash refuses the sheet" with scenarios {
+  above = "spins 1/2 1/2\rstate 1 1\r\n\rAda: |1/2,1/2>\u{2028}# next\u{b}"
+  reason = "this looks like a heading, so write `spins J1 J2`, `state J M` or `product M1 M2`"
+  with_tool(() => {
+    expect run_command("grade -", input: "{above}Problem 2: state 1 –1\nAda: |-1/2,-1/2>\n")
+      == refused("line 6: {reason}")
+  })
+}
