@@ -144,7 +144,7 @@ test "+- is ambiguous wherever it's put outside a ket" {
   tokens = "- ( 2 * √ ( 1 / 2 ) |+1,-1> + sqrt 3 |0,0> - |-1,1> ) / 2".words().list()
   at = each(0..=tokens.size)
   before = tokens[..at].join(each("", " "))
-  expect problem(before + each("+-", "+−", "+\u{200b}-") + tokens[at..].join(""))
+  expect problem(before + each("+-", "+−", "+–", "+\u{200b}-") + tokens[at..].join(""))
     == "{before.char_count() + 1}: {plus_minus}"
 }
 

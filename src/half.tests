@@ -1,3 +1,5 @@
+import ./written
+
 test "fractions, decimals and signs are read" {
   expect parse(each("3/2", "+3/2", "1.5", "1.50")) == Half { twice: 3 }
   expect parse(each("-1/2", "-0.5")) == Half { twice: -1 }
@@ -22,4 +24,11 @@ test "what's printed reads back" (number: Half) { expect parse("{number}") == nu
 
 test "a number may be written as it is in a coefficient" {
   expect parse(each("-.5", "−1/2")) == Half { twice: -1 }
+}
+
+test "just three characters are a minus" {
+  for code in 0..=0xffff {
+    char = Char.of(u32(code)) else continue
+    expect (parse("{char}1") == Half { twice: -2 }) == written.minuses.contains("{char}")
+  }
 }

@@ -151,7 +151,7 @@ fn spellings(twice: Int) -> List<Text> {
     "{decimal}0",
     decimal.trim_prefix("0"),
   ]
-  signs = if twice < 0 { ["-", "−"] } else { ["", "+"] }
+  signs = if twice < 0 { ["-", "−", "–"][..] } else { ["", "+"][..] }
   signs.flat_map(sign => sizes.map(digits => "{sign}{digits}"))
 }
 

@@ -95,8 +95,9 @@ fn any_sheet(edit rng: Rng) -> (List<Text>, List<Problem>) {
       ignored = written.pick(edit rng, ["", "  ", "# Week 2: more", " # state 0 0"])
       lines.push(written.pasted(edit rng, ignored))
 
-      // Some names need a character that can't be seen.
-      student = written.pick(edit rng, ["Ada", "Spinelli", "Jo (Ohio State)", "Ali\u{200c}reza"])
+      // Some names need a dash, or a character that can't be seen.
+      names = ["Ada", "Spinelli", "Jo (Ohio State)", "Dee–Ann", "Ali\u{200c}reza"]
+      student = written.pick(edit rng, names)
       answer = "|{lines.size},0>"
       gap = written.pick(edit rng, ["", " ", "\u{a0}"])
       lines.push("{gap}{student}{gap}: {answer}")
@@ -185,8 +186,8 @@ test "a heading that keeps its numbers refuses the sheet, whatever its words" (
   expect complaint(mistyped.join("\n")) == "{at + 1}: {heading_advice}"
 }
 
-const heading_numbers = ["0", "-1", "+3/2", "−.5", "1000000000"]
-const other_words = ["", "0.707", "1/3", "1,", "1:0", "M=0", "1000000001", "√2"]
+const heading_numbers = ["0", "-1", "+3/2", "−.5", "–1", "1000000000"]
+const other_words = ["", "0.707", "1/3", "1,", "1:0", "M=0", "1000000001", "√2", "—1"]
 
 test "an answer is taken for a heading just if it has no ket and ends in two numbers" {
   opening = each("", "maybe ", "|1,0> ", "| ")

@@ -165,6 +165,7 @@ pub fn any_answer(edit rng: Rng, depth: Int) -> Written {
 }
 
 const spaces = " \t\u{a0}\u{2003}\u{2009}\u{202f}\u{205f}\u{3000}"
+pub const minuses = "-−–"
 pub const line_breaks = "\n\r\u{b}\u{c}\u{85}\u{2028}\u{2029}"
 const unseen = "\u{ad}\u{200b}\u{200e}\u{2060}\u{2062}\u{feff}"
 
@@ -174,7 +175,11 @@ pub fn pasted(edit rng: Rng, text: Str, more_spaces: Str = "") -> Text {
   var alike = ""
   for char in text.chars {
     if rng.below(4) == 0 { alike.push_char(pick_char(edit rng, unseen)) }
-    alike.push_char(if char == ' ' { pick_char(edit rng, spaces + more_spaces) } else { char })
+    alike.push_char(match char {
+      ' ' => pick_char(edit rng, spaces + more_spaces)
+      '-' => pick_char(edit rng, minuses)
+      else => char
+    })
   }
 
   alike
