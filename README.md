@@ -87,8 +87,11 @@ An answer is a sum of kets in any order, which for a `state` are `|m1,m2>`. It m
 decimals, `sqrt` or `√`, `*`, `/` and parentheses. A root covers only what comes next, so `√2/3` is
 always a third of √2, even if the student meant `√(2/3)`.
 
+A minus may be `-`, the typeset `−` or an en dash `–` (U+2013), in an answer, a heading or a command's
+numbers. No other dash is a minus, and a name keeps its dashes.
+
 These are ambiguous, and make an answer unreadable, so it's neither accepted nor rejected:
-- Outside a ket, a plus that's followed at once by a minus, since `+-` may stand for ±. With a space
+- Outside a ket, a plus that's followed at once by any minus, since `+-` may stand for ±. With a space
   between them, `+ -` is a minus.
 - `√` or `sqrt`, then just `1` with no parentheses, then `/` and a digit, with or without spaces,
   since `√1/2` may stand for `√(1/2)`. `√2/2`, `√11/6`, `sqrt(1)/2` and `√1/√2` are read as written.

@@ -19,8 +19,8 @@ pub fn with_plain_breaks(bytes: [u8]) -> List<u8> {
   plain
 }
 
-// Drops what's invisible, and makes a typeset minus a plain one. Any space or line break becomes
-// a plain space.
+// Drops what's invisible, and makes a typeset minus or an en dash a plain minus. Any space or line
+// break becomes a plain space.
 pub fn as_seen(text: Str) -> Text {
   var seen = ""
   for char in text.chars {
@@ -28,5 +28,5 @@ pub fn as_seen(text: Str) -> Text {
     seen.push_char(if char.is_space() { ' ' } else { char })
   }
 
-  seen.replace("−", "-")
+  seen.replace("−", "-").replace("–", "-")
 }
