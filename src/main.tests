@@ -950,3 +950,37 @@ test "a mistyped heading with an en dash refuses the sheet" with scenarios {
       == refused("line 6: {reason}")
   })
 }
+
+test "an answer may start with + -" with scenarios {
+  with_tool(() => {
+    expect run_command("check 1/2 1/2 0 0 '+ -√(1/2)|1/2,-1/2> + √(1/2)|-1/2,1/2>'")
+      == printed("{singlet}\nAnswer: accepted (every sign is reversed, which is the same state)")
+  })
+}
+
+test "grade reads + - at the start of any sum, but not +- or - -" with scenarios {
+  input = """
+    spins 1/2 1/2
+    product -1/2 1/2
+    Ada: (+ -|0,0> + |1,0>)/√2
+    Ben: + -|0,0>/√2 + -|1,0>/√2
+    Cy: (+-|0,0> + |1,0>)/√2
+    Dee: - -(|1,0> - |0,0>)/√2
+    """
+  expected = """
+    For j1 = 1/2 and j2 = 1/2, |-1/2,1/2⟩ = √(1/2) |J=1, M=0⟩ - √(1/2) |J=0, M=0⟩
+    Ada: accepted
+    Ben: rejected
+      Read as: -√(1/2) |J=0, M=0⟩ - √(1/2) |J=1, M=0⟩
+      Wrong relative signs: the sign is reversed on |J=1, M=0⟩, but not on |J=0, M=0⟩.
+      These signs would be right with the spins in the other order.
+    Cy: unreadable at character 2 of the answer: +- is ambiguous, so write + or -
+    Dee: unreadable at character 3 of the answer: expected a number, a square root or a ket
+
+    1 accepted, 1 rejected, 2 unreadable
+    """
+  with_tool(() => {
+    expect run_command("grade -", input: input)
+      == CommandResult { ..printed(expected), exit_code: 1 }
+  })
+}
