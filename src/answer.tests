@@ -108,6 +108,15 @@ test "a pasted answer means what it looks like" (seed: u64) {
   expect misreading(text, answer.values) is none
 }
 
+test "a plus before the first term of any sum changes nothing" (seed: u64) {
+  var rng = random.new(seed)
+  for depth in 1..=5 {
+    answer = written.any_answer(edit rng, depth)
+    text = "+ " + clarified(answer.text).replace("(", "(+ ")
+    expect misreading(written.pasted(edit rng, text), answer.values) is none
+  }
+}
+
 const plus_minus = "+- is ambiguous, so write + or -"
 const root_of_one = "√1/b is ambiguous, so write √(1/b)"
 
@@ -248,4 +257,38 @@ const ket_pieces = ["J=1", "m=0", "j", "M", "=", ",", "1/2", "-", " ", "é", ">"
 test "any jumble in a combined ket is read or refused, without a panic" (choices: List<u8>) {
   jumble = choices.map(choice => ket_pieces[Int(choice) % ket_pieces.size]).join("")
   _ = problem("|{jumble}", :combined)
+}
+
+// Returns every way to write `count` signs, with or without a space after each.
+fn sign_runs(count: Int) -> List<Text> {
+  if count == 0 { return [""] }
+  sign_runs(count - 1).flat_map(run => ["+", "+ ", "-", "- "].map(sign => "{run}{sign}"))
+}
+
+test "a term's signs are one sign or + -, or between terms + +" {
+  (before, after) = each(("", ""), (" ", ""), ("(", ")"), ("√(1)( ", ")"), ("0|1,1> ", ""))
+  is_between = before.has('|')
+  for run in sign_runs(each(1..=4)) {
+    signs = run.replace(" ", "")
+    found = reading("{before}{run}|0,0>{after}", :product)
+    if run.starts_with("+-") {
+      expect found == "{before.char_count() + 1}: {plus_minus}"
+    } else if signs is "+" | "-" | "+-" or (is_between and signs == "++") {
+      expect found == if signs.ends_with("-") { "-|0,0⟩" } else { "|0,0⟩" }
+    } else {
+      // The second sign is blamed, not counting a plus that joins two terms.
+      places = List.filled_by(run.size, at => at).filter(at => run[at] != ' ')
+      is_joined = is_between and run.starts_with("+")
+      blamed = if is_joined and not run[places[1]..].starts_with("+-") { 2 } else { 1 }
+      is_ambiguous = run[places[blamed]..].starts_with("+-")
+      reason = if is_ambiguous { plus_minus } else { "expected a number, a square root or a ket" }
+      expect found == "{before.char_count() + places[blamed] + 1}: {reason}"
+    }
+  }
+}
+
+test "a mistake after + - is reported as it is after a minus" {
+  before = each("", "(", "|1,1> ")
+  rest = each("", "x", "1 + |0,0>", "√1/2|0,0>", "|0,0>/0")
+  expect problem("{before}+ -{rest}") == problem("{before}  -{rest}")
 }
