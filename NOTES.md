@@ -43,6 +43,8 @@
 - An answer that could mean two things, such as `1/2√3` or `1 1/2`, is unreadable, and isn't guessed at.
 - An answer is read from left to right, and is told of just the first mistake that's met. So
   `|0,0>/0 +- |1,1>` is told that it divides by zero.
+- A term's signs are one sign, `+ -`, or between terms `+ +`. Any other run is unreadable, and at the
+  start of an answer or after `(` its second sign is blamed, even in `+ - -`.
 - An answer that's nested 200 levels deep or more is unreadable.
 - A repeated ket is collected, from left to right. If its coefficients don't add to a single root,
   the answer is unreadable, even if they'd cancel later. A term whose coefficient is zero is ignored.

@@ -92,7 +92,7 @@ numbers. No other dash is a minus, and a name keeps its dashes.
 
 These are ambiguous, and make an answer unreadable, so it's neither accepted nor rejected:
 - Outside a ket, a plus that's followed at once by any minus, since `+-` may stand for ±. With a space
-  between them, `+ -` is a minus.
+  between them, `+ -` is a minus, between terms, at the start of an answer and just after `(`.
 - `√` or `sqrt`, then just `1` with no parentheses, then `/` and a digit, with or without spaces,
   since `√1/2` may stand for `√(1/2)`. `√2/2`, `√11/6`, `sqrt(1)/2` and `√1/√2` are read as written.
 

@@ -1,6 +1,6 @@
 // Reads a student's expansion, such as (|1,-1/2> + sqrt(2) |0,1/2>) / sqrt(3).
 //
-//   sum     = product, with more joined by + or -
+//   sum     = product, with more joined by + or -. Any of them may start with `+ -`, a minus.
 //   product = an optional sign, and factors joined by *, / or nothing
 //   factor  = number | √ factor | ket | ( sum )
 import big { Integer }
@@ -41,6 +41,7 @@ pub fn parse(text: Str, basis: Basis = :product) -> Expansion {
 }
 
 fn parse_sum(edit input: Scanner, basis: Basis) -> Value {
+  if starts_plus_then_minus(input.rest) { input.expect_token("+") }
   start = next_offset(edit input)
   first = parse_product(edit input, basis)
   if not is_at_sign(edit input) { return first }
@@ -59,6 +60,12 @@ fn parse_sum(edit input: Scanner, basis: Basis) -> Value {
   }
 
   :kets(sum)
+}
+
+// Whether the signs that come next are just `+ -`. With no space, they'd be ambiguous.
+fn starts_plus_then_minus(rest: Str) -> Bool {
+  var ahead = scan.new(rest)
+  ahead.eat_token("+ ") and ahead.eat_token("-") and not is_at_sign(edit ahead)
 }
 
 fn parse_product(edit input: Scanner, basis: Basis) -> Value {
