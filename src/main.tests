@@ -984,3 +984,31 @@ test "grade reads + - at the start of any sum, but not +- or - -" with scenarios
       == CommandResult { ..printed(expected), exit_code: 1 }
   })
 }
+
+test "answers that look alike are told the same position" with scenarios {
+  input = """
+    spins 1/2 1/2
+    state 1 1
+    Ada: x
+    Ben:\u{a0}x
+    Cy:\u{200b} x
+    Dee: |1/2,1/2
+    Eve: |1/2,1/2\u{a0}\u{200b}
+    Fay: \u{a0}
+    """
+  expected = """
+    For j1 = 1/2 and j2 = 1/2, |J=1, M=1⟩ = |1/2,1/2⟩
+    Ada: unreadable at character 1 of the answer: expected a number, a square root or a ket
+    Ben: unreadable at character 1 of the answer: expected a number, a square root or a ket
+    Cy: unreadable at character 1 of the answer: expected a number, a square root or a ket
+    Dee: unreadable at character 9 of the answer: expected `>`
+    Eve: unreadable at character 9 of the answer: expected `>`
+    Fay: unreadable at character 1 of the answer: expected a number, a square root or a ket
+
+    0 accepted, 0 rejected, 6 unreadable
+    """
+  with_tool(() => {
+    expect run_command("grade -", input: input)
+      == CommandResult { ..printed(expected), exit_code: 1 }
+  })
+}
