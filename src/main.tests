@@ -1012,3 +1012,30 @@ test "answers that look alike are told the same position" with scenarios {
       == CommandResult { ..printed(expected), exit_code: 1 }
   })
 }
+
+test "a pasted answer in a sheet gets the feedback that check gives it as typed" (seed: u64)
+    with scenarios {
+  var rng = random.new(seed)
+  chars = written.any_answer(edit rng, 2).text.char_list()
+
+  // One that's cut short may be told of its very end.
+  kept = if rng.below(2) == 0 { chars.size } else { rng.below(chars.size) }
+  typed = chars[..kept].map(char => "{char}").join("").trim()
+  padded = " ".repeat(rng.below(3)) + typed + " ".repeat(rng.below(3))
+  lines: List<Text> = ["spins 1 3/2", "state 3/2 1/2", "Ada:" + written.pasted(edit rng, padded)]
+  input = written.joined(edit rng, lines)
+  with_tool(() => {
+    checked = run_command("check 1 3/2 3/2 1/2 -- '{typed}'")
+    graded = run_command("grade -", input: input)
+    expect graded.stdout.contains(checked.stdout.replace("\nAnswer: ", "\nAda: ") + "\n")
+    expect checked.stdout != "" and graded.exit_code == checked.exit_code
+  })
+}
+
+test "spaces at the ends of an answer still count on the command line" with scenarios {
+  space = each(" ", "\u{a0}", "\u{200b} ", "\n", "\u{2028}")
+  with_tool(() => {
+    expect run_command("check 1/2 1/2 0 0 '{space}|1/2,1/2{space}'")
+      == unreadable(singlet, 11, "expected `>`")
+  })
+}

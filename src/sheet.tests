@@ -100,7 +100,8 @@ fn any_sheet(edit rng: Rng) -> (List<Text>, List<Problem>) {
       student = written.pick(edit rng, names)
       answer = "|{lines.size},0>"
       gap = written.pick(edit rng, ["", " ", "\u{a0}"])
-      lines.push("{gap}{student}{gap}: {answer}")
+      (before, after) = (written.pasted(edit rng, "  "), written.pasted(edit rng, "  "))
+      lines.push("{gap}{student}{gap}:{before}{answer}{after}")
       submissions.push(Submission { student, answer })
     }
 
@@ -213,7 +214,8 @@ test "nothing else in an answer makes a line a heading" (answer: Text) {
   if numbers == 2 and not line.has('|') {
     expect complaint(text).starts_with("3: this looks like a heading")
   } else {
-    expect parse(text) == [problem("0 0 0 0", [("Spinelli", line.trim())])]
+    trimmed = unicode.trim_where(line, char => pasted.as_seen("{char}").is_blank())
+    expect parse(text) == [problem("0 0 0 0", [("Spinelli", trimmed)])]
   }
 }
 
