@@ -27,6 +27,8 @@
     and every size is within 0.005 of the right one. A difference of exactly 0.005 is within it.
 12. Closeness is judged exactly, however many digits an answer has. A close answer is told
     `Not exact` in place of `Wrong scaling`, and no other answer is.
+13. Swapping one kind of line ending, space or minus for another changes no verdict, reason or
+    position. Nor does adding an invisible character to an answer.
 
 ## Other rules
 - Signs follow Condon and Shortley's convention.
@@ -55,6 +57,8 @@
   squares add to one.
 - Answers and headings are read as they look. Any kind of space is a space, and an invisible
   character is ignored, and isn't counted in a mistake's position.
+- In a sheet, spaces and invisible characters at either end of an answer are no part of it. On the
+  command line, those spaces count toward a mistake's position.
 - An unreadable answer is counted apart from the rejected ones, and the rest are still graded.
 - Any other bad line refuses the whole sheet before anyone is graded. So does having no answers.
 - A refusal names the first bad line, and blames a name that isn't UTF-8 only if nothing else is wrong

@@ -230,6 +230,8 @@ one, and that the factor for wrong scaling keeps its value when Go reduces it.
   Which answers are ambiguous is tested on those too.
 - Reading a sheet: where its lines end, which are comments, mistyped headings or answers, whose and
   for which problem the answers are, and what happens to bytes that aren't UTF-8.
+- That other kinds of line ending, space or minus, or invisible characters in an answer, change no
+  feedback, on generated answers and sheets.
 - The way from the command line to each command, and from the code that it chooses to the exit.
 - The words of refusals and of feedback, against plain models, for small spins and for over a
   thousand answers to one problem. Whole sheets are generated and graded too.

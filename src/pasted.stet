@@ -30,3 +30,8 @@ pub fn as_seen(text: Str) -> Text {
 
   seen.replace("−", "-").replace("–", "-")
 }
+
+// Drops spaces of any kind, and what's invisible, from both ends.
+pub fn trim(text: Str) -> Str {
+  unicode.trim_where(text, char => char.is_space() or unicode.is_default_ignorable(char))
+}

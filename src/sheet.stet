@@ -108,7 +108,7 @@ fn Reader.read_submission(edit self, line: [u8]) {
 
   // A name keeps its invisible characters, since some languages spell with them.
   student = printf.replace_control_chars(unicode.trim(name))
-  problem.submissions.push(Submission { student, answer: answer.trim() })
+  problem.submissions.push(Submission { student, answer: pasted.trim(answer) })
 }
 
 // Whether a line such as "Next state: J=1" or "Stat: 1 0" may have been meant as a heading.
