@@ -1,10 +1,7 @@
 # Notes
 
 ## Open questions
-- **Should a close answer with only some signs reversed still be told of its signs?** Closeness goes
-  by sizes, so `0.707|1/2,-1/2> + 0.707|-1/2,1/2>` is close to the singlet. The ticket on rounding
-  gives a close answer just the `Not exact` line, but it doesn't lift rule 4, and that student does
-  have a mistake in their physics. So they get `Not exact`, and then `Wrong relative signs`.
+None.
 
 ## Rules that must always hold
 1. The squared coefficients of every derived state add to exactly one.
@@ -36,6 +33,7 @@
 - Go does a derivation's arithmetic, and each fraction is copied back for proved code to check.
 - There's no limit on work. Spins near a billion can take hours, and an answer of 100 kB that's built
   to be slow can hold up a sheet for minutes.
+- A repeated heading's state is derived again each time.
 - A decimal is taken exactly as it's written, so 0.707 for √(1/2) is rejected as not exact.
 - A small coefficient that's rounded to 0 leaves its term missing, so that answer isn't close.
 - A spin or a projection is written as a whole number, a decimal or a fraction over 2, so `6/4` is

@@ -782,6 +782,20 @@ test "rounded decimals are only inexact" with scenarios {
   })
 }
 
+test "a close answer with only some signs reversed is told of both mistakes" with scenarios {
+  expected = """
+    {singlet}
+    Answer: rejected
+      Read as: 707/1000 |1/2,-1/2⟩ + 707/1000 |-1/2,1/2⟩
+      Not exact: every size is within 0.005 of the right one, but exact values are wanted.
+      Wrong relative signs: the sign is reversed on |-1/2,1/2⟩, but not on |1/2,-1/2⟩.
+    """
+  with_tool(() => {
+    expect run_command("check 1/2 1/2 0 0 '0.707|1/2,-1/2> + 0.707|-1/2,1/2>'")
+      == CommandResult { ..printed(expected), exit_code: 1 }
+  })
+}
+
 test "dividing by a rounded root is only inexact" with scenarios {
   answer = "(|1/2,-1/2> + |-1/2,1/2>)/1.414"
   expected = """
