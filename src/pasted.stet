@@ -15,7 +15,10 @@ const other_line_breaks: List<Text> = [
 // Makes every kind of line break an LF. The bytes needn't all be UTF-8.
 pub fn with_plain_breaks(bytes: [u8]) -> List<u8> {
   var plain: List<u8> = bytes
-  for line_break in other_line_breaks { plain = plain.replace(line_break, "\n") }
+  for line_break in other_line_breaks {
+    if plain.contains(line_break) { plain = plain.replace(line_break, "\n") }
+  }
+
   plain
 }
 
@@ -25,10 +28,10 @@ pub fn as_seen(text: Str) -> Text {
   var seen = ""
   for char in text.chars {
     if unicode.is_default_ignorable(char) { continue }
-    seen.push_char(if char.is_space() { ' ' } else { char })
+    seen.push_char(if char is '−' | '–' { '-' } else if char.is_space() { ' ' } else { char })
   }
 
-  seen.replace("−", "-").replace("–", "-")
+  seen
 }
 
 // Drops spaces of any kind, and what's invisible, from both ends.
