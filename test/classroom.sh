@@ -18,6 +18,13 @@ test "$(tail -n 1 grades)" = '840 accepted, 420 rejected, 0 unreadable'
 test "$(grep -c '^Ben: accepted (every sign is reversed' grades)" = 420
 test "$(grep -c 'Wrong scaling: the coefficients are 2 times' grades)" = 420
 
+# The same sheet gets the same report with en dashes, no-break spaces, comments and lone CRs.
+sed -e 's/-/–/g' -e "s/ /$(printf '\302\240')/g" -e 's/^Ben:/# late\n&/' sheet | tr '\n' '\r' > pasted
+status=0
+"$PROGRAM" grade pasted > pasted-grades || status=$?
+test "$status" = 1
+cmp grades pasted-grades
+
 # Half a percent too large is always close, and is right at the limit for a state of one term.
 sed -e '/^Ada:/d' -e '/^Ben:/d' -e 's/^Cy: 2/Cy: 1.005/' sheet > close-sheet
 status=0
