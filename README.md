@@ -113,7 +113,8 @@ That's its only reason, unless just some of its signs are reversed. Rounding can
 `Wrong relative signs` follows.
 
 Work grows quickly with the spins. `measure 100 100 100 0` takes about a second, and
-`measure 500 500 500 0` about a minute.
+`measure 500 500 500 0` about a minute. A repeated heading repeats its derivation, so with large
+spins it pays to put all of a problem's answers under one heading.
 
 ## Product states
 Given m1 and m2, `product` says which total spins can be measured, and how likely each is.
