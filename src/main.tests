@@ -5,12 +5,16 @@ import unicode
 import server/scenarios { CommandResult, run_command }
 import ./plain
 import ./samples
+import ./sheet { heading_advice, line_advice, order_advice }
 import ./working
 import ./written
 
 fn with_tool(scene: fn()) { scenarios.run(main, autostart: false, scene) }
 
 fn printed(text: Str) -> CommandResult { CommandResult { stdout: "{text}\n" } }
+
+// What's printed when some answer is rejected or unreadable.
+fn not_accepted(text: Str) -> CommandResult { CommandResult { ..printed(text), exit_code: 1 } }
 
 fn refused(reason: Str) -> CommandResult {
   CommandResult { exit_code: 2, stderr: "spins: {reason}\n" }
@@ -240,8 +244,7 @@ test "grade goes on past an unreadable answer, and counts the outcomes" with sce
     2 accepted, 1 rejected, 1 unreadable
     """
   with_tool(() => {
-    expect run_command("grade -", input: input)
-      == CommandResult { ..printed(expected), exit_code: 1 }
+    expect run_command("grade -", input: input) == not_accepted(expected)
   })
 }
 
@@ -302,7 +305,7 @@ test "each student's verdict, the totals and the exit code follow the sheet" (cl
   })
 }
 
-test "grade reads a file, even with a byte that isn't UTF-8" with scenarios {
+test "grade reads a file whose comment has a byte that isn't UTF-8" with scenarios {
   with_tool(() => {
     scenarios.write_file("class", concat(["spins 0 0\nstate 0 0\n# Zo", [0xeb], "\nZoë: |0,0>"]))
     result = run_command("grade class")
@@ -408,12 +411,11 @@ test "a bad sheet is refused before anyone is graded" with scenarios {
 test "a heading with a typo doesn't misgrade those below it" with scenarios {
   above = "spins 1/2 1/2\nstate 1 1\nAda: |1/2,1/2>\n"
   heading = each("Problem 2: state 1 -1", "Stat: 1 -1")
-  reason = "this looks like a heading, so write `spins J1 J2`, `state J M` or `product M1 M2`"
   with_tool(() => {
     expect run_command("grade -", input: "{above}{heading}\nAda: |-1/2,-1/2>\n")
-      == refused("line 4: {reason}")
+      == refused("line 4: {heading_advice}")
     expect run_command("grade -", input: "{above}\nSpns: 1 1\nstate 1 1\nAda: (|1,0> - |0,1>)/√2\n")
-      == refused("line 5: {reason}")
+      == refused("line 5: {heading_advice}")
   })
 }
 
@@ -437,16 +439,14 @@ test "a student whose name is a number is graded" with scenarios {
     1 accepted, 1 rejected, 0 unreadable
     """
   with_tool(() => {
-    expect run_command("grade -", input: input)
-      == CommandResult { ..printed(expected), exit_code: 1 }
+    expect run_command("grade -", input: input) == not_accepted(expected)
   })
 }
 
 test "a line that starts with # and a digit can be a bad line" with scenarios {
   input = "spins 1/2 1/2\n#2 singlet\nstate 0 0\nAda: (|1/2,-1/2> - |-1/2,1/2>)/√2\n"
   with_tool(() => {
-    expect run_command("grade -", input: input)
-      == refused("line 2: expected `spins J1 J2`, `state J M`, `product M1 M2` or `NAME: ANSWER`")
+    expect run_command("grade -", input: input) == refused("line 2: {line_advice}")
   })
 }
 
@@ -485,7 +485,7 @@ test "every line but a blank, a comment or a heading is reported and counted onc
 
 fn unreadable(state: Str, character: Int, reason: Str) -> CommandResult {
   verdict = "Answer: unreadable at character {character} of the answer: {reason}"
-  CommandResult { ..printed("{state}\n{verdict}"), exit_code: 1 }
+  not_accepted("{state}\n{verdict}")
 }
 
 const singlet = "|J=0, M=0⟩ = √(1/2) |1/2,-1/2⟩ - √(1/2) |-1/2,1/2⟩"
@@ -534,8 +534,7 @@ test "grade goes on past an ambiguous answer" with scenarios {
     2 accepted, 0 rejected, 2 unreadable
     """
   with_tool(() => {
-    expect run_command("grade -", input: input)
-      == CommandResult { ..printed(expected), exit_code: 1 }
+    expect run_command("grade -", input: input) == not_accepted(expected)
   })
 }
 
@@ -664,8 +663,7 @@ test "grade notices spins that were taken in the wrong order" with scenarios {
     1 accepted, 3 rejected, 0 unreadable
     """
   with_tool(() => {
-    expect run_command("grade -", input: input)
-      == CommandResult { ..printed(expected), exit_code: 1 }
+    expect run_command("grade -", input: input) == not_accepted(expected)
   })
 }
 
@@ -697,8 +695,7 @@ test "grade says why each term is forbidden in a product state" with scenarios {
     0 accepted, 3 rejected, 0 unreadable
     """
   with_tool(() => {
-    expect run_command("grade -", input: input)
-      == CommandResult { ..printed(expected), exit_code: 1 }
+    expect run_command("grade -", input: input) == not_accepted(expected)
   })
 }
 
@@ -730,8 +727,7 @@ test "both kinds of problem mix in a sheet, and share its totals" with scenarios
     3 accepted, 1 rejected, 0 unreadable
     """
   with_tool(() => {
-    expect run_command("grade -", input: input)
-      == CommandResult { ..printed(expected), exit_code: 1 }
+    expect run_command("grade -", input: input) == not_accepted(expected)
   })
 }
 
@@ -745,18 +741,9 @@ test "an impossible product state refuses the sheet" with scenarios {
 
 test "a sheet's refusals list the product heading too" with scenarios {
   (input, reason) = each(
-    (
-      "spins 1 1\nprodct 1 1\nAda: |2,2>\n",
-      "line 2: expected `spins J1 J2`, `state J M`, `product M1 M2` or `NAME: ANSWER`",
-    ),
-    (
-      "spins 1 1\nstate 2 2\nProdct: 1 1\nAda: |2,2>\n",
-      "line 3: this looks like a heading, so write `spins J1 J2`, `state J M` or `product M1 M2`",
-    ),
-    (
-      "spins 1 1\nAda: |2,2>\n",
-      "line 2: an answer needs a `spins` line and then a `state` or `product` line above it",
-    ),
+    ("spins 1 1\nprodct 1 1\nAda: |2,2>\n", "line 2: {line_advice}"),
+    ("spins 1 1\nstate 2 2\nProdct: 1 1\nAda: |2,2>\n", "line 3: {heading_advice}"),
+    ("spins 1 1\nAda: |2,2>\n", "line 2: {order_advice}"),
   )
   with_tool(() => {
     expect run_command("grade -", input: input) == refused(reason)
@@ -777,8 +764,7 @@ test "rounded decimals are only inexact" with scenarios {
       Not exact: every size is within 0.005 of the right one, but exact values are wanted.
     """
   with_tool(() => {
-    expect run_command("check 1 1/2 1/2 1/2 '{answer}'")
-      == CommandResult { ..printed(expected), exit_code: 1 }
+    expect run_command("check 1 1/2 1/2 1/2 '{answer}'") == not_accepted(expected)
   })
 }
 
@@ -792,7 +778,7 @@ test "a close answer with only some signs reversed is told of both mistakes" wit
     """
   with_tool(() => {
     expect run_command("check 1/2 1/2 0 0 '0.707|1/2,-1/2> + 0.707|-1/2,1/2>'")
-      == CommandResult { ..printed(expected), exit_code: 1 }
+      == not_accepted(expected)
   })
 }
 
@@ -805,8 +791,7 @@ test "dividing by a rounded root is only inexact" with scenarios {
       Not exact: every size is within 0.005 of the right one, but exact values are wanted.
     """
   with_tool(() => {
-    expect run_command("check 1/2 1/2 1 0 '{answer}'")
-      == CommandResult { ..printed(expected), exit_code: 1 }
+    expect run_command("check 1/2 1/2 1 0 '{answer}'") == not_accepted(expected)
   })
 }
 
@@ -819,8 +804,7 @@ test "a product state's answer may mix exact and rounded coefficients" with scen
       Not exact: every size is within 0.005 of the right one, but exact values are wanted.
     """
   with_tool(() => {
-    expect run_command("check-product 1 1/2 0 -1/2 '{answer}'")
-      == CommandResult { ..printed(expected), exit_code: 1 }
+    expect run_command("check-product 1 1/2 0 -1/2 '{answer}'") == not_accepted(expected)
   })
 }
 
@@ -850,8 +834,7 @@ test "a difference of exactly 0.005 is close, and any more isn't" with scenarios
     1 accepted, 3 rejected, 0 unreadable
     """
   with_tool(() => {
-    expect run_command("grade -", input: input)
-      == CommandResult { ..printed(expected), exit_code: 1 }
+    expect run_command("grade -", input: input) == not_accepted(expected)
   })
 }
 
@@ -885,8 +868,7 @@ test "an answer with a forbidden or missing term isn't close" with scenarios {
     0 accepted, 4 rejected, 0 unreadable
     """
   with_tool(() => {
-    expect run_command("grade -", input: input)
-      == CommandResult { ..printed(expected), exit_code: 1 }
+    expect run_command("grade -", input: input) == not_accepted(expected)
   })
 }
 
@@ -912,8 +894,7 @@ test "a comment that ends in an unusual line break hides nobody" with scenarios 
     2 accepted, 2 rejected, 0 unreadable
     """
   with_tool(() => {
-    expect run_command("grade -", input: input)
-      == CommandResult { ..printed(expected), exit_code: 1 }
+    expect run_command("grade -", input: input) == not_accepted(expected)
   })
 }
 
@@ -951,17 +932,15 @@ test "in a sheet, an en dash is a minus outside a name, and an em dash isn't" wi
     2 accepted, 0 rejected, 2 unreadable
     """
   with_tool(() => {
-    expect run_command("grade -", input: input)
-      == CommandResult { ..printed(expected), exit_code: 1 }
+    expect run_command("grade -", input: input) == not_accepted(expected)
   })
 }
 
 test "a mistyped heading with an en dash refuses the sheet" with scenarios {
   above = "spins 1/2 1/2\rstate 1 1\r\n\rAda: |1/2,1/2>\u{2028}# next\u{b}"
-  reason = "this looks like a heading, so write `spins J1 J2`, `state J M` or `product M1 M2`"
   with_tool(() => {
     expect run_command("grade -", input: "{above}Problem 2: state 1 –1\nAda: |-1/2,-1/2>\n")
-      == refused("line 6: {reason}")
+      == refused("line 6: {heading_advice}")
   })
 }
 
@@ -994,8 +973,7 @@ test "grade reads + - at the start of any sum, but not +- or - -" with scenarios
     1 accepted, 1 rejected, 2 unreadable
     """
   with_tool(() => {
-    expect run_command("grade -", input: input)
-      == CommandResult { ..printed(expected), exit_code: 1 }
+    expect run_command("grade -", input: input) == not_accepted(expected)
   })
 }
 
@@ -1022,8 +1000,7 @@ test "answers that look alike are told the same position" with scenarios {
     0 accepted, 0 rejected, 6 unreadable
     """
   with_tool(() => {
-    expect run_command("grade -", input: input)
-      == CommandResult { ..printed(expected), exit_code: 1 }
+    expect run_command("grade -", input: input) == not_accepted(expected)
   })
 }
 

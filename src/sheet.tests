@@ -2,6 +2,15 @@ import random { Rng }
 import ./samples
 import ./written
 
+// The tests of the whole program expect these sentences too.
+pub const line_advice = "expected `spins J1 J2`, `state J M`, `product M1 M2` or `NAME: ANSWER`"
+
+pub const heading_advice =
+  "this looks like a heading, so write `spins J1 J2`, `state J M` or `product M1 M2`"
+
+pub const order_advice =
+  "an answer needs a `spins` line and then a `state` or `product` line above it"
+
 fn problem(numbers: Str, answers: [(Str, Str)]) -> Problem {
   submissions = answers.map(((student, answer)) => Submission { student, answer })
   Problem { question: :state(samples.label(numbers)), submissions }
@@ -47,14 +56,12 @@ test "an instructor's mistake is reported with its line" {
   expect complaint("spins 1 1/3") == "1: 1/3 {half.requirement}"
   expect complaint("spins 1 1 1") == "1: expected `spins J1 J2`"
   expect complaint("state 1 1") == "1: a state needs a `spins` line above it"
-  expect complaint("Ada |1,0>")
-    == "1: expected `spins J1 J2`, `state J M`, `product M1 M2` or `NAME: ANSWER`"
+  expect complaint("Ada |1,0>") == "1: {line_advice}"
   expect complaint(each(" :", "\u{a0}\u{200e}:")) == "1: an answer needs a student's name"
 }
 
 test "new spins don't inherit the last state" {
-  expect complaint("spins 1 1\nstate 1 0\nspins 2 1\nAda: x")
-    == "4: an answer needs a `spins` line and then a `state` or `product` line above it"
+  expect complaint("spins 1 1\nstate 1 0\nspins 2 1\nAda: x") == "4: {order_advice}"
 }
 
 test "a heading with a no-break space is still a heading" {
@@ -149,9 +156,6 @@ test "however a name starts, its line is a comment or is read just once" {
   }
 }
 
-const heading_advice =
-  "this looks like a heading, so write `spins J1 J2`, `state J M` or `product M1 M2`"
-
 test "a mistyped heading isn't taken for a student" {
   expect complaint("spins 1 0\nstate 1 1\nStates: 1 -1\nBen: |-1,0>") == "3: {heading_advice}"
 }
@@ -230,8 +234,7 @@ test "a product heading is refused for the same mistakes as a state's" {
   expect complaint("spins 1 1\n" + each("product 0", "product 1 1 0 0", "PRODUCT: |2,0>"))
     == "2: expected `product M1 M2`"
   expect complaint("spins 1 1\nproduct 0 1/3") == "2: 1/3 {half.requirement}"
-  expect complaint("spins 1 1\nproduct 1 0\nspins 2 1\nAda: x")
-    == "4: an answer needs a `spins` line and then a `state` or `product` line above it"
+  expect complaint("spins 1 1\nproduct 1 0\nspins 2 1\nAda: x") == "4: {order_advice}"
 }
 
 test "a mistyped product heading refuses the sheet, and is told how to write one" {
