@@ -198,7 +198,7 @@ fn run(command: Command) -> u8 {
 
 fn refuse(reason: Str) -> u8 { io.report(2, "spins: {system.unquoted_line(reason)}") }
 
-fn main() -> u8 {
+pub fn main() -> u8 {
   command = cli.read<Command>("spins", prints_help: false) catch e {
     // A student's answer may be `-h`, and a script would take help's exit code for "accepted".
     if e.reason is :help and e.command is "check" | "check-product" and e.operand_count > 0 {
