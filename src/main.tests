@@ -1,30 +1,10 @@
-// These tests run the real main, with the real Go, on a simulated machine.
+// The command line: its numbers, refusals, exit codes and help. The other tests of the whole
+// program are in end_to_end/, by subject.
 import server/scenarios { CommandResult, run_command }
 import ./end_to_end/tool { not_accepted, printed, refused, singlet, unreadable, with_tool }
 import ./plain
 
-test "an impossible request prints only its reason" with scenarios {
-  with_tool(() => {
-    expect run_command("measure 1 1/2 5/2 1/2")
-      == refused("J = 5/2 is impossible: it can't exceed j1 + j2 = 3/2")
-    expect run_command("states -1/2 1")
-      == refused("a spin of -1/2 is impossible: a spin can't be negative")
-
-    third = run_command("states 1/3 1")
-    expect third.exit_code == 2 and third.stdout == ""
-    expect third.stderr.contains("must be a multiple of 1/2")
-  })
-}
-
-test "check takes an answer that starts with a minus" with scenarios {
-  expected = """
-    |J=1, M=1⟩ = |1/2,1/2⟩
-    Answer: accepted (every sign is reversed, which is the same state)
-    """
-  with_tool(() => {
-    expect run_command("check 1/2 1/2 1 1 '-|1/2,1/2>'") == printed(expected)
-  })
-}
+// Numbers
 
 // Returns the usual ways to write a number, which is given doubled.
 fn spellings(twice: Int) -> List<Text> {
@@ -56,10 +36,58 @@ test "a number means the same in a command, a heading and a ket" with scenarios 
   })
 }
 
+// Refusals
+
+test "an impossible request prints only its reason" with scenarios {
+  with_tool(() => {
+    expect run_command("measure 1 1/2 5/2 1/2")
+      == refused("J = 5/2 is impossible: it can't exceed j1 + j2 = 3/2")
+    expect run_command("states -1/2 1")
+      == refused("a spin of -1/2 is impossible: a spin can't be negative")
+
+    third = run_command("states 1/3 1")
+    expect third.exit_code == 2 and third.stdout == ""
+    expect third.stderr.contains("must be a multiple of 1/2")
+  })
+}
+
+test "product refuses an impossible projection" with scenarios {
+  with_tool(() => {
+    expect run_command("product 1 1/2 3/2 0")
+      == refused("m1 = 3/2 is impossible: |m1| can't exceed j1 = 1")
+  })
+}
+
+// Exit codes
+
 test "check exits with 1 unless the answer is accepted" with scenarios {
   with_tool(() => {
     expect run_command("check 1 1 1 1 '(|1,0> + |0,1>)/sqrt(2)'").exit_code == 1
     expect run_command("check 1 1 1 1 unsure").exit_code == 1
+  })
+}
+
+test "check-product has the exit codes of check" with scenarios {
+  with_tool(() => {
+    expect run_command("check-product 1 1 1 1 '-|2,2>'").exit_code == 0
+    expect run_command("check-product 1 1 1 1 '|1,1>'").exit_code == 1
+    expect run_command("check-product 1 1 1 1 '|J=2,2>'").exit_code == 1
+    expect run_command("check-product 1 1 1 2 '|2,2>'")
+      == refused("m2 = 2 is impossible: |m2| can't exceed j2 = 1")
+    expect run_command("check-product 1 1 1 1 -h")
+      == refused("no answer was checked. For help, run just `spins check-product --help`")
+  })
+}
+
+// Answers that look like options
+
+test "check takes an answer that starts with a minus" with scenarios {
+  expected = """
+    |J=1, M=1⟩ = |1/2,1/2⟩
+    Answer: accepted (every sign is reversed, which is the same state)
+    """
+  with_tool(() => {
+    expect run_command("check 1/2 1/2 1 1 '-|1/2,1/2>'") == printed(expected)
   })
 }
 
@@ -86,6 +114,8 @@ test "no answer that looks like an option exits with 0" with scenarios {
   )
 }
 
+// Help
+
 test "help is printed when that's all that's asked for" with scenarios {
   request = each(
     "--help",
@@ -102,337 +132,7 @@ test "help is printed when that's all that's asked for" with scenarios {
   })
 }
 
-test "grade goes on past an unreadable answer, and counts the outcomes" with scenarios {
-  input = """
-    spins 1/2 1/2
-    state 0 0
-    Ada: no idea
-    Ben: (|1/2,-1/2> + |-1/2,1/2>) / sqrt(2)
-    state 1 -1
-    Ada: |-1/2,-1/2>
-    Ben: -|-1/2,-1/2>
-    """
-  expected = """
-    For j1 = 1/2 and j2 = 1/2, |J=0, M=0⟩ = √(1/2) |1/2,-1/2⟩ - √(1/2) |-1/2,1/2⟩
-    Ada: unreadable at character 1 of the answer: expected a number, a square root or a ket
-    Ben: rejected
-      Read as: √(1/2) |1/2,-1/2⟩ + √(1/2) |-1/2,1/2⟩
-      Wrong relative signs: the sign is reversed on |-1/2,1/2⟩, but not on |1/2,-1/2⟩.
-
-    For j1 = 1/2 and j2 = 1/2, |J=1, M=-1⟩ = |-1/2,-1/2⟩
-    Ada: accepted
-    Ben: accepted (every sign is reversed, which is the same state)
-
-    2 accepted, 1 rejected, 1 unreadable
-    """
-  with_tool(() => {
-    expect run_command("grade -", input: input) == not_accepted(expected)
-  })
-}
-
-// Each of these states is a single ket.
-table Task | spins: Str | state: Str | name: Str        | answer: Str {
-  up       | "1/2 1/2"  | "1 1"      | "|J=1, M=1⟩"     | "|1/2,1/2⟩"
-  down     | "1/2 1/2"  | "1 -1"     | "|J=1, M=-1⟩"    | "|-1/2,-1/2⟩"
-  first    | "1 1/2"    | "3/2 3/2"  | "|J=3/2, M=3/2⟩" | "|1,1/2⟩"
-  second   | "1/2 1"    | "3/2 3/2"  | "|J=3/2, M=3/2⟩" | "|1/2,1⟩"
-}
-
-type Attempt = right | negated | copied_from(Task) | blank
-type Class = List<(Task, List<Attempt>)> where it.size <= 6
-
-// Returns what's handed in, and the first line of what should be said about it.
-fn hand_in(task: Task, attempt: Attempt) -> (Text, Text) {
-  match attempt {
-    :right => (task.answer, "accepted")
-    :negated => ("-{task.answer}", "accepted (every sign is reversed, which is the same state)")
-    :copied_from(other) => (other.answer, if other == task { "accepted" } else { "rejected" })
-    :blank =>
-      ("", "unreadable at character 1 of the answer: expected a number, a square root or a ket")
-  }
-}
-
-test "each student's verdict, the totals and the exit code follow the sheet" (class: Class)
-    with scenarios {
-  var input = "", spins = "", expected = List<Text>(), verdicts = List<Text>()
-  for (task, attempts) in class {
-    if task.spins != spins { input.add("spins {task.spins}\n") }
-    spins = task.spins
-    input.add("state {task.state}\n")
-    expected.push("For j1 = {spins.replace(" ", " and j2 = ")}, {task.name} = {task.answer}")
-    for attempt in attempts {
-      (answer, verdict) = hand_in(task, attempt)
-      input.add("Student {verdicts.size}: {answer}\n")
-      expected.push("Student {verdicts.size}: {verdict}")
-      verdicts.push(verdict)
-    }
-
-    expected.push("")
-  }
-
-  accepted = verdicts.count(verdict => verdict.starts_with("accepted"))
-  rejected = verdicts.count(verdict => verdict.starts_with("rejected"))
-  unreadable = verdicts.count(verdict => verdict.starts_with("unreadable"))
-  expected.push("{accepted} accepted, {rejected} rejected, {unreadable} unreadable")
-
-  with_tool(() => {
-    result = run_command("grade -", input: input)
-    if verdicts.is_empty() {
-      expect result == refused("the sheet has no answers")
-    } else {
-      unindented = result.stdout.lines().filter(line => not line.starts_with("  "))
-      expect unindented.join("\n") == expected.join("\n")
-      expect result.exit_code == if accepted == verdicts.size { 0 } else { 1 }
-    }
-  })
-}
-
-test "product refuses an impossible projection" with scenarios {
-  with_tool(() => {
-    expect run_command("product 1 1/2 3/2 0")
-      == refused("m1 = 3/2 is impossible: |m1| can't exceed j1 = 1")
-  })
-}
-
-test "check-product prints the right sum and the feedback" with scenarios {
-  answer = "√(8/15)|j=3/2, m=1/2> - |1/2,1/2>/√6 - √(3/10) |J=5/2, M=1/2⟩"
-  expected = """
-    |-1/2,1⟩ = √(3/10) |J=5/2, M=1/2⟩ - √(8/15) |J=3/2, M=1/2⟩ + √(1/6) |J=1/2, M=1/2⟩
-    Answer: accepted (every sign is reversed, which is the same state)
-    """
-  with_tool(() => {
-    expect run_command("check-product 3/2 1 -1/2 1 '{answer}'") == printed(expected)
-  })
-}
-
-test "check-product has the exit codes of check" with scenarios {
-  with_tool(() => {
-    expect run_command("check-product 1 1 1 1 '-|2,2>'").exit_code == 0
-    expect run_command("check-product 1 1 1 1 '|1,1>'").exit_code == 1
-    expect run_command("check-product 1 1 1 1 '|J=2,2>'").exit_code == 1
-    expect run_command("check-product 1 1 1 2 '|2,2>'")
-      == refused("m2 = 2 is impossible: |m2| can't exceed j2 = 1")
-    expect run_command("check-product 1 1 1 1 -h")
-      == refused("no answer was checked. For help, run just `spins check-product --help`")
-  })
-}
-
-test "grade notices spins that were taken in the wrong order" with scenarios {
-  input = """
-    spins 1/2 1
-    product 1/2 0
-    Ada: (√2|3/2,1/2> + |1/2,1/2>)/√3
-    Ben: √(2/3)|3/2,1/2> - √(1/3)|1/2,1/2>
-    Cy: √2|3/2,1/2> - |1/2,1/2>
-    Dee: 2/3|3/2,1/2> + 1/3|1/2,1/2>
-    """
-  expected = """
-    For j1 = 1/2 and j2 = 1, |1/2,0⟩ = √(2/3) |J=3/2, M=1/2⟩ + √(1/3) |J=1/2, M=1/2⟩
-    Ada: accepted
-    Ben: rejected
-      Read as: √(2/3) |J=3/2, M=1/2⟩ - √(1/3) |J=1/2, M=1/2⟩
-      Wrong relative signs: the sign is reversed on |J=1/2, M=1/2⟩, but not on |J=3/2, M=1/2⟩.
-      These signs would be right with the spins in the other order.
-    Cy: rejected
-      Read as: √2 |J=3/2, M=1/2⟩ - |J=1/2, M=1/2⟩
-      Wrong scaling: the coefficients are √3 times the size they should be.
-        Their squares add to 3, and not to 1.
-      Wrong relative signs: the sign is reversed on |J=1/2, M=1/2⟩, but not on |J=3/2, M=1/2⟩.
-    Dee: rejected
-      Read as: 2/3 |J=3/2, M=1/2⟩ + 1/3 |J=1/2, M=1/2⟩
-      Wrong scaling: the terms are out of proportion.
-        |J=3/2, M=1/2⟩ should have size √(2/3), and not 2/3.
-        |J=1/2, M=1/2⟩ should have size √(1/3), and not 1/3.
-
-    1 accepted, 3 rejected, 0 unreadable
-    """
-  with_tool(() => {
-    expect run_command("grade -", input: input) == not_accepted(expected)
-  })
-}
-
-test "grade says why each term is forbidden in a product state" with scenarios {
-  input = """
-    spins 1 1
-    product 0 0
-    Ada: (|2,0> + |1,0> - |0,0>)/√3
-    Ben: (|3,4> + |0,1> + |2,1> + |2,0>)/2
-    Cy: √(2/3)|2,0> + √(1/3)|0,0>
-    """
-  expected = """
-    For j1 = 1 and j2 = 1, |0,0⟩ = √(2/3) |J=2, M=0⟩ - √(1/3) |J=0, M=0⟩
-    Ada: rejected
-      Read as: √(1/3) |J=2, M=0⟩ + √(1/3) |J=1, M=0⟩ - √(1/3) |J=0, M=0⟩
-      Forbidden term: |J=1, M=0⟩, because its coefficient cancels to zero in this state.
-      Wrong scaling: the terms are out of proportion.
-        |J=2, M=0⟩ should have size √(2/3), and not √(1/3).
-    Ben: rejected
-      Read as: 1/2 |J=3, M=4⟩ + 1/2 |J=0, M=1⟩ + 1/2 |J=2, M=1⟩ + 1/2 |J=2, M=0⟩
-      Forbidden term: |J=3, M=4⟩, because these spins can't add to J = 3.
-      Forbidden term: |J=0, M=1⟩, because a spin of 0 has no M = 1.
-      Forbidden term: |J=2, M=1⟩, because m1 + m2 = 0, but M = 1.
-      Missing term: |J=0, M=0⟩.
-    Cy: rejected
-      Read as: √(2/3) |J=2, M=0⟩ + √(1/3) |J=0, M=0⟩
-      Wrong relative signs: the sign is reversed on |J=0, M=0⟩, but not on |J=2, M=0⟩.
-
-    0 accepted, 3 rejected, 0 unreadable
-    """
-  with_tool(() => {
-    expect run_command("grade -", input: input) == not_accepted(expected)
-  })
-}
-
-test "both kinds of problem mix in a sheet, and share its totals" with scenarios {
-  input = """
-    spins 1/2 1/2
-    state 1 1
-    Ada: |1,1>
-    Product: 1/2 1/2
-    Ada: |1,1>
-    Ben: |J=1, M=1>/2 + |1,1>/2
-    state 1 -1
-    Ada: |-1/2,-1/2>
-    """
-  expected = """
-    For j1 = 1/2 and j2 = 1/2, |J=1, M=1⟩ = |1/2,1/2⟩
-    Ada: rejected
-      Read as: |1,1⟩
-      Forbidden term: |1,1⟩, because a spin of 1/2 has no m1 = 1.
-      Missing term: |1/2,1/2⟩.
-
-    For j1 = 1/2 and j2 = 1/2, |1/2,1/2⟩ = |J=1, M=1⟩
-    Ada: accepted
-    Ben: accepted
-
-    For j1 = 1/2 and j2 = 1/2, |J=1, M=-1⟩ = |-1/2,-1/2⟩
-    Ada: accepted
-
-    3 accepted, 1 rejected, 0 unreadable
-    """
-  with_tool(() => {
-    expect run_command("grade -", input: input) == not_accepted(expected)
-  })
-}
-
 test "the help describes both product commands, and the heading" with scenarios {
   usage = each("  product J1 J2 M1 M2 ", "  check-product J1 J2 M1 M2 ANSWER", "`product M1 M2`")
   with_tool(() => { expect run_command("--help").stdout.contains(usage) })
-}
-
-test "rounded decimals are only inexact" with scenarios {
-  answer = "0.816|1,-1/2> - 0.577|0,1/2>"
-  expected = """
-    |J=1/2, M=1/2⟩ = √(2/3) |1,-1/2⟩ - √(1/3) |0,1/2⟩
-    Answer: rejected
-      Read as: 102/125 |1,-1/2⟩ - 577/1000 |0,1/2⟩
-      Not exact: every size is within 0.005 of the right one, but exact values are wanted.
-    """
-  with_tool(() => {
-    expect run_command("check 1 1/2 1/2 1/2 '{answer}'") == not_accepted(expected)
-  })
-}
-
-test "a close answer with only some signs reversed is told of both mistakes" with scenarios {
-  expected = """
-    {singlet}
-    Answer: rejected
-      Read as: 707/1000 |1/2,-1/2⟩ + 707/1000 |-1/2,1/2⟩
-      Not exact: every size is within 0.005 of the right one, but exact values are wanted.
-      Wrong relative signs: the sign is reversed on |-1/2,1/2⟩, but not on |1/2,-1/2⟩.
-    """
-  with_tool(() => {
-    expect run_command("check 1/2 1/2 0 0 '0.707|1/2,-1/2> + 0.707|-1/2,1/2>'")
-      == not_accepted(expected)
-  })
-}
-
-test "dividing by a rounded root is only inexact" with scenarios {
-  answer = "(|1/2,-1/2> + |-1/2,1/2>)/1.414"
-  expected = """
-    |J=1, M=0⟩ = √(1/2) |1/2,-1/2⟩ + √(1/2) |-1/2,1/2⟩
-    Answer: rejected
-      Read as: 500/707 |1/2,-1/2⟩ + 500/707 |-1/2,1/2⟩
-      Not exact: every size is within 0.005 of the right one, but exact values are wanted.
-    """
-  with_tool(() => {
-    expect run_command("check 1/2 1/2 1 0 '{answer}'") == not_accepted(expected)
-  })
-}
-
-test "a product state's answer may mix exact and rounded coefficients" with scenarios {
-  answer = "√(2/3)|J=3/2, M=-1/2> + 0.58|J=1/2, M=-1/2>"
-  expected = """
-    |0,-1/2⟩ = √(2/3) |J=3/2, M=-1/2⟩ + √(1/3) |J=1/2, M=-1/2⟩
-    Answer: rejected
-      Read as: √(2/3) |J=3/2, M=-1/2⟩ + 29/50 |J=1/2, M=-1/2⟩
-      Not exact: every size is within 0.005 of the right one, but exact values are wanted.
-    """
-  with_tool(() => {
-    expect run_command("check-product 1 1/2 0 -1/2 '{answer}'") == not_accepted(expected)
-  })
-}
-
-test "a difference of exactly 0.005 is close, and any more isn't" with scenarios {
-  input = """
-    spins 3/2 1/2
-    state 2 1
-    Ada: 0.5|3/2,-1/2> + √(3/4)|1/2,1/2>
-    Ben: 0.505|3/2,-1/2> + √(3/4)|1/2,1/2>
-    Cy: 0.495|3/2,-1/2> + √(3/4)|1/2,1/2>
-    Dee: 0.50500000000000000001|3/2,-1/2> + √(3/4)|1/2,1/2>
-    """
-  expected = """
-    For j1 = 3/2 and j2 = 1/2, |J=2, M=1⟩ = 1/2 |3/2,-1/2⟩ + √(3/4) |1/2,1/2⟩
-    Ada: accepted
-    Ben: rejected
-      Read as: 101/200 |3/2,-1/2⟩ + √(3/4) |1/2,1/2⟩
-      Not exact: every size is within 0.005 of the right one, but exact values are wanted.
-    Cy: rejected
-      Read as: 99/200 |3/2,-1/2⟩ + √(3/4) |1/2,1/2⟩
-      Not exact: every size is within 0.005 of the right one, but exact values are wanted.
-    Dee: rejected
-      Read as: 50500000000000000001/100000000000000000000 |3/2,-1/2⟩ + √(3/4) |1/2,1/2⟩
-      Wrong scaling: the terms are out of proportion.
-        |3/2,-1/2⟩ should have size 1/2, and not 50500000000000000001/100000000000000000000.
-
-    1 accepted, 3 rejected, 0 unreadable
-    """
-  with_tool(() => {
-    expect run_command("grade -", input: input) == not_accepted(expected)
-  })
-}
-
-test "an answer with a forbidden or missing term isn't close" with scenarios {
-  input = """
-    spins 1/2 1/2
-    product 1/2 -1/2
-    Ada: 0.71|1,0> + 0.71|0,0>
-    Ben: 0.7|1,0> + 0.7|0,0>
-    Cy: 0.707|1,0>
-    Dee: (|1,0> + |0,0>)/√2 + 0.001|1,1>
-    """
-  expected = """
-    For j1 = 1/2 and j2 = 1/2, |1/2,-1/2⟩ = √(1/2) |J=1, M=0⟩ + √(1/2) |J=0, M=0⟩
-    Ada: rejected
-      Read as: 71/100 |J=1, M=0⟩ + 71/100 |J=0, M=0⟩
-      Not exact: every size is within 0.005 of the right one, but exact values are wanted.
-    Ben: rejected
-      Read as: 7/10 |J=1, M=0⟩ + 7/10 |J=0, M=0⟩
-      Wrong scaling: the coefficients are √(49/50) times the size they should be.
-        Their squares add to 49/50, and not to 1.
-    Cy: rejected
-      Read as: 707/1000 |J=1, M=0⟩
-      Missing term: |J=0, M=0⟩.
-      Wrong scaling: the coefficients are √(499849/500000) times the size they should be.
-        Their squares add to 499849/1000000, and not to 1.
-    Dee: rejected
-      Read as: √(1/2) |J=1, M=0⟩ + √(1/2) |J=0, M=0⟩ + 1/1000 |J=1, M=1⟩
-      Forbidden term: |J=1, M=1⟩, because m1 + m2 = 0, but M = 1.
-
-    0 accepted, 4 rejected, 0 unreadable
-    """
-  with_tool(() => {
-    expect run_command("grade -", input: input) == not_accepted(expected)
-  })
 }
