@@ -1,7 +1,7 @@
 // The command line: its numbers, refusals, exit codes and help. The other tests of the whole
 // program are in end_to_end/, by subject.
-import server/scenarios { CommandResult, run_command }
-import ./end_to_end/tool { not_accepted, printed, refused, singlet, unreadable, with_tool }
+import server/scenarios { run_command }
+import ./end_to_end/tool { printed, refused, with_tool }
 import ./plain
 
 // Numbers
@@ -51,6 +51,15 @@ test "an impossible request prints only its reason" with scenarios {
   })
 }
 
+test "a request that breaks two rules is refused for the first" with scenarios {
+  with_tool(() => {
+    expect run_command("measure 2 1/2 1/2 3/2")
+      == refused("J = 1/2 is impossible: it can't be less than |j1 - j2| = 3/2")
+    expect run_command("derive 1 1 1 -3/2")
+      == refused("M = -3/2 is impossible: |M| can't exceed J = 1")
+  })
+}
+
 test "product refuses an impossible projection" with scenarios {
   with_tool(() => {
     expect run_command("product 1 1/2 3/2 0")
@@ -91,9 +100,10 @@ test "check takes an answer that starts with a minus" with scenarios {
   })
 }
 
-test "check doesn't exit with 0 for an answer of --help" with scenarios {
+test "check doesn't exit with 0 for an answer of --help or -h" with scenarios {
+  answer = each("--help", "-h")
   with_tool(() => {
-    expect run_command("check 1 1 1 1 --help")
+    expect run_command("check 1 1 1 1 {answer}")
       == refused("no answer was checked. For help, run just `spins check --help`")
   })
 }

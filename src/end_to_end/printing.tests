@@ -22,6 +22,21 @@ test "states lists the triplet and the singlet" with scenarios {
   with_tool(() => { expect run_command("states 1/2 0.5") == printed(expected) })
 }
 
+test "states lists both ladders of two unequal spins" with scenarios {
+  expected = """
+    The combined states of j1 = 1 and j2 = 1/2, in terms of |m1,m2⟩:
+
+    |J=3/2, M=3/2⟩ = |1,1/2⟩
+    |J=3/2, M=1/2⟩ = √(1/3) |1,-1/2⟩ + √(2/3) |0,1/2⟩
+    |J=3/2, M=-1/2⟩ = √(2/3) |0,-1/2⟩ + √(1/3) |-1,1/2⟩
+    |J=3/2, M=-3/2⟩ = |-1,-1/2⟩
+
+    |J=1/2, M=1/2⟩ = √(2/3) |1,-1/2⟩ - √(1/3) |0,1/2⟩
+    |J=1/2, M=-1/2⟩ = √(1/3) |0,-1/2⟩ - √(2/3) |-1,1/2⟩
+    """
+  with_tool(() => { expect run_command("states 1 1/2") == printed(expected) })
+}
+
 test "states lists every state once, from the highest J and M down" with scenarios {
   (j1, j2) = (each(0..6), each(0..6))
   expected = samples.all_labels(j1, j2).reversed().map(label => working.state_line(label))
@@ -44,6 +59,21 @@ test "measure gives exact probabilities, and marks a rounded percentage" with sc
     expect run_command("measure 1 1/2 1/2 -1/2") == printed(expected)
     expect run_command("measure 1/2 1/2 0 0").stdout.contains("1/2          = 50.00%")
   })
+}
+
+test "measure gives a negative coefficient's probability, and marks an exact percentage"
+    with scenarios {
+  expected = """
+    |J=1, M=0⟩ = √(3/10) |1,-1⟩ - √(2/5) |0,0⟩ + √(3/10) |-1,1⟩
+
+    Measuring the z component of each spin gives:
+      m1  m2  probability
+       1  -1  3/10         = 30.00%
+       0   0  2/5          = 40.00%
+      -1   1  3/10         = 30.00%
+    The probabilities add to exactly 1.
+    """
+  with_tool(() => { expect run_command("measure 2 1.0 1 0") == printed(expected) })
 }
 
 test "derive shows all of its working" with scenarios {
@@ -78,6 +108,38 @@ test "derive shows all of its working" with scenarios {
   with_tool(() => {
     expect run_command("derive 3/2 1/2 1 0") == printed(expected)
   })
+}
+
+test "derive leaves out a term that cancels as it's lowered" with scenarios {
+  expected = """
+    Deriving |J=1, M=0⟩ for j1 = 1 and j2 = 1, in terms of |m1,m2⟩.
+    J± = J1± + J2±, and each acts by J± |j,m⟩ = √(j(j+1) - m(m±1)) |j,m±1⟩.
+
+    Step 1: find the top of the ladder
+      Write |J=1, M=1⟩ as c1 |1,0⟩ + c2 |0,1⟩.
+      By convention c1 is positive, so start from c1 = 1.
+      The state can't be raised, so each ket that J+ makes has to cancel:
+        |1,1⟩: √2 c1 + √2 c2 = 0, so c2 = -1
+      The squares add to 2, so divide by √2:
+        |J=1, M=1⟩ = √(1/2) |1,0⟩ - √(1/2) |0,1⟩
+
+    Step 2: lower to M = 0
+      Apply J- to the combined state, and to each of its kets:
+        J- |J=1, M=1⟩ = √2 |J=1, M=0⟩
+        J- |1,0⟩ = √2 |1,-1⟩ + √2 |0,0⟩
+        J- |0,1⟩ = √2 |0,0⟩ + √2 |-1,1⟩
+      Multiply by those kets' coefficients, and collect like terms:
+        √2 |J=1, M=0⟩ = |1,-1⟩ - |-1,1⟩
+      Divide by √2:
+        |J=1, M=0⟩ = √(1/2) |1,-1⟩ - √(1/2) |-1,1⟩
+
+    Measuring the z component of each spin gives:
+      m1  m2  probability
+       1  -1  1/2          = 50.00%
+      -1   1  1/2          = 50.00%
+    The probabilities add to exactly 1.
+    """
+  with_tool(() => { expect run_command("derive 1 1 1 0") == printed(expected) })
 }
 
 test "derive skips the working that does nothing" with scenarios {

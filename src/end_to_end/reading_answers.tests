@@ -5,6 +5,39 @@ import /src/half
 import /src/written
 import ./tool { not_accepted, printed, singlet, unreadable, with_tool }
 
+test "each unreadable answer is told of its first mistake, in either kind of problem"
+    with scenarios {
+  input = """
+    spins 1 1
+    state 2 2
+    Ada: 1/2√4|1,1>
+    Ben: √2|1,1> + √3|1,1>
+    Cy: |1,1>/0 +- |0,0>
+    Dee: |1,1> + 1
+    Eve: 0|0,0> + + |1,1>
+    product 1 1
+    Ada: |M=2, J=2>
+    Ben: 1
+    """
+  expected = """
+    For j1 = 1 and j2 = 1, |J=2, M=2⟩ = |1,1⟩
+    Ada: unreadable at character 4 of the answer: a/b c is ambiguous, so write a/(b c) or (a/b) c
+    Ben: unreadable at character 11 of the answer: the coefficients of |1,1⟩ don't add to a single root
+    Cy: unreadable at character 6 of the answer: can't divide by zero
+    Dee: unreadable at character 9 of the answer: this term has no ket
+    Eve: accepted
+
+    For j1 = 1 and j2 = 1, |1,1⟩ = |J=2, M=2⟩
+    Ada: unreadable at character 2 of the answer: expected J and then M, as in |3/2,1/2> or |J=3/2, M=1/2>
+    Ben: unreadable at character 2 of the answer: expected a ket, such as |J=3/2, M=1/2>
+
+    1 accepted, 0 rejected, 6 unreadable
+    """
+  with_tool(() => {
+    expect run_command("grade -", input: input) == not_accepted(expected)
+  })
+}
+
 // Signs
 
 test "an answer may start with + -" with scenarios {

@@ -58,6 +58,23 @@ test "a mistyped heading with an en dash refuses the sheet" with scenarios {
   })
 }
 
+// README.md warns of each of these. Ben's answer is right for the problem that was meant.
+test "a heading that's too far off is missed, and leaves the problem above in force"
+    with scenarios {
+  (heading, sign) = each(
+    ("\nStat: 1,-1", "\nStat: unreadable "),
+    ("\nProblem 2: |1,-1>", "\nProblem 2: rejected\n"),
+    ("\n## Problem 2: state 1 -1", "\nAda: accepted\nBen: "),
+    ("state 1 -1", "\nAda: unreadable "),
+  )
+  input = "spins 1/2 1/2\nstate 1 1\nAda: |1/2,1/2>{heading}\nBen: |-1/2,-1/2>\n"
+  with_tool(() => {
+    report = run_command("grade -", input: input).stdout
+    expect report.contains(sign) and report.contains("\nBen: rejected\n")
+    expect report.count("For j1 = ") == 1
+  })
+}
+
 // Comments and line endings
 
 test "a student whose name is a number is graded" with scenarios {
@@ -114,6 +131,36 @@ test "a comment that ends in an unusual line break hides nobody" with scenarios 
     """
   with_tool(() => {
     expect run_command("grade -", input: input) == not_accepted(expected)
+  })
+}
+
+test "sheets that were saved on Windows and joined are graded as one" with scenarios {
+  sheet = "\u{feff}Spins: 2 1\r\nstate 3 3\r\nSTATE: 2 0\r\n"
+    + "Ada: (|1,-1> + |0,0> - |-1,1>)/sqrt(3)\r\nBen: |1,-1> + |3,0> + |2,-2>\r\n"
+    + "\u{feff}spins 0 .5\r\nstate 1/2 -0.5\r\n\u{feff}Cy: |0,-1/2>/2 + 0.5|0,-1/2>"
+  expected = """
+    For j1 = 2 and j2 = 1, |J=3, M=3⟩ = |2,1⟩
+
+    For j1 = 2 and j2 = 1, |J=2, M=0⟩ = √(1/2) |1,-1⟩ - √(1/2) |-1,1⟩
+    Ada: rejected
+      Read as: √(1/3) |1,-1⟩ + √(1/3) |0,0⟩ - √(1/3) |-1,1⟩
+      Forbidden term: |0,0⟩, because its coefficient cancels to zero in this state.
+    Ben: rejected
+      Read as: |1,-1⟩ + |3,0⟩ + |2,-2⟩
+      Forbidden term: |3,0⟩, because a spin of 2 has no m1 = 3.
+      Forbidden term: |2,-2⟩, because a spin of 1 has no m2 = -2.
+      Missing term: |-1,1⟩.
+      Wrong scaling: the coefficients are √2 times the size they should be.
+        Their squares add to 3, and not to 1.
+
+    For j1 = 0 and j2 = 1/2, |J=1/2, M=-1/2⟩ = |0,-1/2⟩
+    Cy: accepted
+
+    1 accepted, 2 rejected, 0 unreadable
+    """
+  with_tool(() => {
+    scenarios.write_file("week7.txt", sheet)
+    expect run_command("grade week7.txt") == not_accepted(expected)
   })
 }
 
