@@ -206,16 +206,6 @@ test "a term that a product state lacks gets the first reason that's true" {
 
 const other_order = "\n  These signs would be right with the spins in the other order."
 
-// Reverses the sign of each term whose bit is set in `pattern`.
-fn with_signs(sum: Expansion, pattern: Int) -> Expansion {
-  var changed = sum
-  for at, ket in sum.terms.keys() {
-    if ((pattern >> at) & 1) == 1 { changed.set(ket, sum.coefficient(ket).negated()) }
-  }
-
-  changed
-}
-
 // The exchanged problem is derived afresh here, without the program's rule for its signs.
 test "of all the ways to reverse signs, just those of the exchanged spins are told so" {
   set_time_limit(120s)
@@ -225,9 +215,10 @@ test "of all the ways to reverse signs, just those of the exchanged spins are to
     exchanged = solved_product("{j2}/2 {j1}/2 {label.second} {label.first}")
     all_reversed = (1 << solution.expansion().terms.size) - 1
     for pattern in 0..=all_reversed {
-      given = with_signs(solution.expansion(), pattern)
+      given = samples.with_signs_reversed(solution.expansion(), pattern)
       is_right = pattern == 0 or pattern == all_reversed
-      is_exchanged = [given, with_signs(given, all_reversed)].has(exchanged.expansion())
+      negated = samples.with_signs_reversed(given, all_reversed)
+      is_exchanged = [given, negated].has(exchanged.expansion())
 
       feedback = review(solution, given.format())
       expect feedback.outcome == if is_right { Outcome.accepted } else { Outcome.rejected }

@@ -21,18 +21,16 @@ fn graded(text: Str) -> Verdict {
 
 test "of all the ways to reverse signs, only none and all are accepted" {
   for label in samples.all_labels(each(0..5), each(0..5)) {
-    state = ladder.state_of(label)
-    all_kets = state.expansion.terms.keys()
+    right = ladder.state_of(label).expansion
+    all_kets = right.terms.keys()
     for pattern in 0..(1 << all_kets.size) {
-      var given = Expansion(), signs = Signs { matching: [], reversed: [] }
-      for at, ket in all_kets {
-        right = state.expansion.coefficient(ket)
-        is_reversed = ((pattern >> at) & 1) == 1
-        given.set(ket, if is_reversed { right.negated() } else { right })
-        if is_reversed { signs.reversed.push(ket) } else { signs.matching.push(ket) }
+      given = samples.with_signs_reversed(right, pattern)
+      signs = Signs {
+        matching: all_kets.filter(ket => given.coefficient(ket) == right.coefficient(ket)),
+        reversed: all_kets.filter(ket => given.coefficient(ket) != right.coefficient(ket)),
       }
 
-      expect grade(state.expansion, given) == match (signs.matching.size, signs.reversed.size) {
+      expect grade(right, given) == match (signs.matching.size, signs.reversed.size) {
         (_, 0) => Verdict.correct
         (0, _) => Verdict.correct_but_for_sign
         else => rejection(signs: signs)

@@ -1,4 +1,4 @@
-import ./plain { racah }
+import ./plain { expect_racah }
 import ./samples
 
 fn derived(numbers: Str) -> Text { state_of(samples.label(numbers)).expansion.format() }
@@ -26,25 +26,23 @@ test "each step is one lower than the last" {
   expect projections == ["5/2", "3/2", "1/2", "-1/2"]
 }
 
-fn expect_racah(label: Label) {
+fn expect_true_coefficients(label: Label) {
   terms = state_of(label).expansion.terms
   for m1 in -label.spins.first.twice..=label.spins.first.twice by 2 {
     m2 = label.projection.twice - m1
     if m2.abs() > label.spins.second.twice { continue }
 
     ket = Ket { first: Half { twice: m1 }, second: Half { twice: m2 } }
-    found = (terms.get(ket) else Root.zero()).signed_square
-    (numerator, denominator) = racah(label, m1, m2)
-    expect found.numerator.mul(denominator) == numerator.mul(found.denominator.to_integer())
+    expect_racah(terms.get(ket) else Root.zero(), label, m1, m2)
   }
 }
 
 test "every state of spins up to 4 matches Racah's formula" {
   set_time_limit(120s)
-  for label in samples.all_labels(each(0..9), each(0..9)) { expect_racah(label) }
+  for label in samples.all_labels(each(0..9), each(0..9)) { expect_true_coefficients(label) }
 }
 
 test "states whose fractions don't fit an Int match Racah's formula" {
   set_time_limit(120s)
-  expect_racah(samples.label(each("40 61/2 71/2 -3/2", "50 50 100 0", "35 35 37 0")))
+  expect_true_coefficients(samples.label(each("40 61/2 71/2 -3/2", "50 50 100 0", "35 35 37 0")))
 }

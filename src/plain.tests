@@ -2,6 +2,7 @@
 // printing.
 import big { Integer }
 import ./coupling { Label }
+import ./root { Root }
 
 // Writes a doubled number.
 pub fn halved(twice: Int) -> Text {
@@ -51,4 +52,11 @@ pub fn racah(label: Label, m1: Int, m2: Int) -> (Integer, Integer) {
   projections = factorials([j + m, j - m, j1 + m1, j1 - m1, j2 + m2, j2 - m2])
   numerator = triangle.mul(projections).mul(sum).mul(sum.abs())
   (numerator, factorials([j1 + j2 + j + 2]).mul(sum_denominator.pow(2)))
+}
+
+// Expects `found` to be the coefficient of |m1, m2⟩ in the state. Both numbers are doubled.
+pub fn expect_racah(found: Root, label: Label, m1: Int, m2: Int) {
+  (numerator, denominator) = racah(label, m1, m2)
+  square = found.signed_square
+  expect square.numerator.mul(denominator) == numerator.mul(square.denominator.to_integer())
 }

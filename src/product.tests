@@ -1,4 +1,4 @@
-import ./plain { racah }
+import ./plain { expect_racah }
 import ./samples
 
 fn expanded(numbers: Str) -> Text { Product(samples.product_label(numbers)).format() }
@@ -13,9 +13,5 @@ test "a product state whose fractions don't fit an Int matches Racah's formula" 
   terms = Product(samples.product_label("60 81/2 50 71/2")).expansion.terms
   labels = samples.all_labels(120, 81).filter(label => label.projection.twice == 171)
   expect terms.keys() == labels.reversed().map(label => label.ket())
-  for label in labels {
-    found = terms[label.ket()].signed_square
-    (numerator, denominator) = racah(label, 100, 71)
-    expect found.numerator.mul(denominator) == numerator.mul(found.denominator.to_integer())
-  }
+  for label in labels { expect_racah(terms[label.ket()], label, 100, 71) }
 }

@@ -44,6 +44,16 @@ pub fn sum_of(terms: [(Str, Int, Int)]) -> Expansion {
   sum
 }
 
+// Reverses the sign of each term whose bit is set in `pattern`.
+pub fn with_signs_reversed(sum: Expansion, pattern: Int) -> Expansion {
+  var changed = sum
+  for at, ket in sum.terms.keys() {
+    if ((pattern >> at) & 1) == 1 { changed.set(ket, sum.coefficient(ket).negated()) }
+  }
+
+  changed
+}
+
 // Returns every combined state of two spins, which are given doubled.
 pub fn all_labels(first: Int, second: Int) -> List<Label> {
   spins = Spins(Half { twice: first }, Half { twice: second })

@@ -1,5 +1,5 @@
 import ./ladder
-import ./samples { signed_root, sum_of }
+import ./samples { sum_of }
 
 fn is_state(terms: [(Str, Int, Int)]) -> Bool {
   State.checked(samples.label("1 1 2 0"), sum_of(terms)) is not none
@@ -22,12 +22,7 @@ test "no sign may be reversed, and nor may all of them" {
   for label in samples.all_labels(each(0..5), each(0..5)) {
     right = ladder.state_of(label).expansion
     for pattern in 0..(1 << right.terms.size) {
-      var sum = Expansion()
-      for at, ket in right.terms.keys() {
-        sign = if ((pattern >> at) & 1) == 1 { -1 } else { 1 }
-        sum.set(ket, right.coefficient(ket).times(signed_root(sign)))
-      }
-
+      sum = samples.with_signs_reversed(right, pattern)
       expect (State.checked(label, sum) is not none) == (pattern == 0)
     }
   }
