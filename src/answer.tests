@@ -1,4 +1,5 @@
 import random
+import ./pasting
 import ./samples { signed_root, sum_of }
 import ./written { Surd }
 
@@ -104,7 +105,7 @@ test "an answer means what school algebra says" (seed: u64) {
 test "a pasted answer means what it looks like" (seed: u64) {
   var rng = random.new(seed)
   answer = written.any_answer(edit rng, 3)
-  text = written.pasted(edit rng, clarified(answer.text), written.line_breaks)
+  text = pasting.lookalike(edit rng, clarified(answer.text), pasting.line_breaks)
   expect misreading(text, answer.values) is none
 }
 
@@ -113,7 +114,7 @@ test "a plus before the first term of any sum changes nothing" (seed: u64) {
   for depth in 1..=5 {
     answer = written.any_answer(edit rng, depth)
     text = "+ " + clarified(answer.text).replace("(", "(+ ")
-    expect misreading(written.pasted(edit rng, text), answer.values) is none
+    expect misreading(pasting.lookalike(edit rng, text), answer.values) is none
   }
 }
 
@@ -140,7 +141,7 @@ test "a well-formed answer is unreadable just at its first ambiguity" (seed: u64
   for depth in 1..=5 {
     for _ in 0..4 {
       answer = written.any_answer(edit rng, depth)
-      found = problem(written.pasted(edit rng, answer.text, written.line_breaks))
+      found = problem(pasting.lookalike(edit rng, answer.text, pasting.line_breaks))
 
       // Unlike roots may be met first.
       expect found == first_ambiguity(answer.text)
@@ -247,7 +248,7 @@ test "but for its kets' names, an answer is read alike in either basis" (seed: u
   var rng = random.new(seed)
   for depth in 1..=4 {
     answer = written.any_answer(edit rng, depth)
-    text = written.pasted(edit rng, answer.text, written.line_breaks)
+    text = pasting.lookalike(edit rng, answer.text, pasting.line_breaks)
     expect reading(text, :combined).replace("J=", "").replace(" M=", "") == reading(text, :product)
   }
 }

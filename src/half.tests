@@ -1,4 +1,4 @@
-import ./written
+import ./pasting
 
 test "fractions, decimals and signs are read" {
   expect parse(each("3/2", "+3/2", "1.5", "1.50")) == Half { twice: 3 }
@@ -29,6 +29,6 @@ test "a number may be written as it is in a coefficient" {
 test "just three characters are a minus" {
   for code in 0..=0xffff {
     char = Char.of(u32(code)) else continue
-    expect (parse("{char}1") == Half { twice: -2 }) == written.minuses.contains("{char}")
+    expect (parse("{char}1") == Half { twice: -2 }) == pasting.minuses.contains("{char}")
   }
 }

@@ -1,9 +1,12 @@
-// Short ways for tests to write the program's values.
+// Short ways for tests to write the program's values, or to draw them.
+import random { Rng }
 import ./coupling { Ket, Label, ProductLabel, Spins }
 import ./expansion { Expansion }
 import ./half { Half }
 import ./rational { MathBig, Rational }
 import ./root { Root }
+
+pub fn pick(edit rng: Rng, choices: [Str]) -> Text { choices[rng.below(choices.size)] }
 
 pub fn number(text: Str) -> Half { half.parse(text) else panic("a sample isn't a half") }
 

@@ -1,6 +1,6 @@
 import random { Rng }
+import ./pasting
 import ./samples
-import ./written
 
 // The tests of the whole program expect these sentences too.
 pub const line_advice = "expected `spins J1 J2`, `state J M`, `product M1 M2` or `NAME: ANSWER`"
@@ -77,10 +77,10 @@ test "sheets that were saved on Windows can be joined" {
 }
 
 fn any_heading(edit rng: Rng, word: Str, first: Half, second: Half) -> Text {
-  spelled = written.pick(edit rng, [word, word.upper_ascii()])
-  indent = written.pick(edit rng, ["", "  "])
-  separator = written.pick(edit rng, [" ", ":", ": ", " : "])
-  written.pasted(edit rng, "{indent}{spelled}{separator}{first} {second} ")
+  spelled = samples.pick(edit rng, [word, word.upper_ascii()])
+  indent = samples.pick(edit rng, ["", "  "])
+  separator = samples.pick(edit rng, [" ", ":", ": ", " : "])
+  pasting.lookalike(edit rng, "{indent}{spelled}{separator}{first} {second} ")
 }
 
 // Returns a sheet's lines, and the problems that someone who looked at them would see.
@@ -99,15 +99,15 @@ fn any_sheet(edit rng: Rng) -> (List<Text>, List<Problem>) {
 
     var submissions = List<Submission>()
     for _ in 0..rng.below(4) {
-      ignored = written.pick(edit rng, ["", "  ", "# Week 2: more", " # state 0 0"])
-      lines.push(written.pasted(edit rng, ignored))
+      ignored = samples.pick(edit rng, ["", "  ", "# Week 2: more", " # state 0 0"])
+      lines.push(pasting.lookalike(edit rng, ignored))
 
       // Some names need a dash, or a character that can't be seen.
       names = ["Ada", "Spinelli", "Jo (Ohio State)", "Dee–Ann", "Ali\u{200c}reza"]
-      student = written.pick(edit rng, names)
+      student = samples.pick(edit rng, names)
       answer = "|{lines.size},0>"
-      gap = written.pick(edit rng, ["", " ", "\u{a0}"])
-      (before, after) = (written.pasted(edit rng, "  "), written.pasted(edit rng, "  "))
+      gap = samples.pick(edit rng, ["", " ", "\u{a0}"])
+      (before, after) = (pasting.lookalike(edit rng, "  "), pasting.lookalike(edit rng, "  "))
       lines.push("{gap}{student}{gap}:{before}{answer}{after}")
       submissions.push(Submission { student, answer })
     }
@@ -122,7 +122,7 @@ test "each answer belongs to the headings that can be seen above it" (seed: u64)
   var rng = random.new(seed)
   (lines, problems) = any_sheet(edit rng)
   expect parse(lines.join(each("\n", "\r\n"))) == problems
-  expect parse(written.joined(edit rng, lines)) == problems
+  expect parse(pasting.join_lines(edit rng, lines)) == problems
 }
 
 test "a refusal's line number counts every kind of line ending once" (seed: u64) {
@@ -131,13 +131,13 @@ test "a refusal's line number counts every kind of line ending once" (seed: u64)
   at = rng.below(lines.size + 1)
   var mistyped = lines
   mistyped.insert(at, "spins 1")
-  expect complaint(written.joined(edit rng, mistyped)) == "{at + 1}: expected `spins J1 J2`"
+  expect complaint(pasting.join_lines(edit rng, mistyped)) == "{at + 1}: expected `spins J1 J2`"
 }
 
 test "a character ends a line just if it's a line break" {
   for code in 0..=0x3000 {
     char = Char.of(u32(code)) else panic("these are all below the surrogates")
-    is_break = written.line_breaks.contains("{char}")
+    is_break = pasting.line_breaks.contains("{char}")
     expect complaint("# late{char}spins 1")
       == if is_break { "2: expected `spins J1 J2`" } else { "none" }
   }
@@ -165,11 +165,11 @@ test "a heading that's slightly off refuses the sheet at its line" (seed: u64) {
   (lines, _) = any_sheet(edit rng)
 
   // U+FFFD is what becomes of a no-break space that wasn't saved as UTF-8.
-  before = written.pick(edit rng, ["", "2) ", "- ", "Next ", "**", "\u{fffd}"])
-  word = written.pick(edit rng, ["spin", "Spins", "STATE", "States"])
-  after = written.pick(edit rng, ["2", "(b)", "**", ".", "\u{fffd}"])
-  numbers = written.pick(edit rng, ["1 0", "1/2, 1/2", "J=1 M=0"])
-  heading = written.pasted(edit rng, "{before}{word}{after}: {numbers}")
+  before = samples.pick(edit rng, ["", "2) ", "- ", "Next ", "**", "\u{fffd}"])
+  word = samples.pick(edit rng, ["spin", "Spins", "STATE", "States"])
+  after = samples.pick(edit rng, ["2", "(b)", "**", ".", "\u{fffd}"])
+  numbers = samples.pick(edit rng, ["1 0", "1/2, 1/2", "J=1 M=0"])
+  heading = pasting.lookalike(edit rng, "{before}{word}{after}: {numbers}")
   text = (lines + [heading, "Ben: |0,0>"]).join("\n")
   expect complaint(text) == "{lines.size + 1}: {heading_advice}"
 }
@@ -182,12 +182,12 @@ test "a heading that keeps its numbers refuses the sheet, whatever its words" (
   var rng = random.new(seed)
   (lines, _) = any_sheet(edit rng)
 
-  name = written.pick(edit rng, ["Stat", "Spns", "Sate", "Problem 2", "(b)", "J M", "Zustand"])
-  gap = written.pick(edit rng, ["", " ", " state ", " now try: spins "])
-  numbers = written.pick(edit rng, ["{first} {second}", "{first.twice}/2  {second.twice}/2 "])
+  name = samples.pick(edit rng, ["Stat", "Spns", "Sate", "Problem 2", "(b)", "J M", "Zustand"])
+  gap = samples.pick(edit rng, ["", " ", " state ", " now try: spins "])
+  numbers = samples.pick(edit rng, ["{first} {second}", "{first.twice}/2  {second.twice}/2 "])
   at = rng.below(lines.size + 1)
   var mistyped = lines
-  mistyped.insert(at, written.pasted(edit rng, "{name}:{gap}{numbers}"))
+  mistyped.insert(at, pasting.lookalike(edit rng, "{name}:{gap}{numbers}"))
   expect complaint(mistyped.join("\n")) == "{at + 1}: {heading_advice}"
 }
 
@@ -210,7 +210,7 @@ test "an answer is taken for a heading just if it has no ket and ends in two num
 }
 
 test "nothing else in an answer makes a line a heading" (answer: Text) {
-  parts = unicode.split_where(answer, char => written.line_breaks.contains("{char}"))
+  parts = unicode.split_where(answer, char => pasting.line_breaks.contains("{char}"))
   line = each(parts.join(" "), "1 0", "1 0 or so", "the state is 1/2")
   text = "spins 0 0\nstate 0 0\nSpinelli: {line}"
   seen = pasted.as_seen(line)

@@ -2,6 +2,7 @@
 import random
 import server/scenarios { run_command }
 import /src/half
+import /src/pasting
 import /src/written
 import ./tool { not_accepted, printed, singlet, unreadable, with_tool }
 
@@ -216,8 +217,8 @@ test "a pasted answer in a sheet gets the feedback that check gives it as typed"
   kept = if rng.below(2) == 0 { chars.size } else { rng.below(chars.size) }
   typed = chars[..kept].map(char => "{char}").join("").trim()
   padded = " ".repeat(rng.below(3)) + typed + " ".repeat(rng.below(3))
-  lines: List<Text> = ["spins 1 3/2", "state 3/2 1/2", "Ada:" + written.pasted(edit rng, padded)]
-  input = written.joined(edit rng, lines)
+  lines: List<Text> = ["spins 1 3/2", "state 3/2 1/2", "Ada:" + pasting.lookalike(edit rng, padded)]
+  input = pasting.join_lines(edit rng, lines)
   with_tool(() => {
     checked = run_command("check 1 3/2 3/2 1/2 -- '{typed}'")
     graded = run_command("grade -", input: input)

@@ -3,6 +3,7 @@ import printf
 import random
 import unicode
 import server/scenarios { CommandResult, run_command }
+import /src/pasting
 import /src/sheet { heading_advice, line_advice, order_advice }
 import /src/written
 import ./tool { not_accepted, refused, with_tool }
@@ -183,13 +184,13 @@ test "every line but a blank, a comment or a heading is reported and counted onc
   var rng = random.new(seed), texts: List<Text> = ["spins 0 0", "state 0 0", "First: |0,0>"]
   var names: List<Text> = ["First"]
   for line in lines {
-    text = written.pasted(edit rng, line.text)
+    text = pasting.lookalike(edit rng, line.text)
     texts.push(text)
     (name, _) = text.trim_prefix("\u{feff}").cut(':')
     if line.is_answer { names.push(printf.replace_control_chars(unicode.trim(name))) }
   }
 
-  input = written.joined(edit rng, texts)
+  input = pasting.join_lines(edit rng, texts)
   with_tool(() => {
     report = run_command("grade -", input: input).stdout.lines()
     expect report.filter_map(line => line.strip_suffix(": accepted")).join("\n") == names.join("\n")
