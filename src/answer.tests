@@ -14,47 +14,51 @@ test "the usual ways to write the singlet all mean the same" {
     "√(1/8) (|1/2,-1/2> - 2|-1/2,1/2> + |1/2,-1/2>)",
     "-(|-1/2,1/2> - |1/2,-1/2>) / 2 / √(1/2)",
   )
-  expect parse(text) == sum_of([("1/2 -1/2", 1, 2), ("-1/2 1/2", -1, 2)])
+  expect parse(text, :product) == sum_of([("1/2 -1/2", 1, 2), ("-1/2 1/2", -1, 2)])
 }
 
 test "an answer may be pasted with a typeset page's spaces" {
-  expect parse("(|1,\u{2009}0⟩\u{a0}−\u{a0}|0,\u{2009}1⟩) / √2\u{200b}")
+  expect parse("(|1,\u{2009}0⟩\u{a0}−\u{a0}|0,\u{2009}1⟩) / √2\u{200b}", :product)
     == sum_of([("1 0", 1, 2), ("0 1", -1, 2)])
 }
 
-test "a root covers only the next factor" { expect parse("√2/3 |0,0>") == sum_of([("0 0", 2, 9)]) }
-
-test "a decimal is exact" {
-  expect parse("0.707|0,0>") == sum_of([("0 0", 499_849, 1_000_000)])
+test "a root covers only the next factor" {
+  expect parse("√2/3 |0,0>", :product) == sum_of([("0 0", 2, 9)])
 }
 
-fn problem(text: Str, basis: Basis = :product) -> Text {
-  _ = parse(text, basis) catch e { return "{e.column}: {e.message}" }
-  "none"
+test "a decimal is exact" {
+  expect parse("0.707|0,0>", :product) == sum_of([("0 0", 499_849, 1_000_000)])
+}
+
+// Returns the sum that the answer is read as, or else its mistake's column and message.
+fn reading(text: Str, basis: Basis) -> Text {
+  parse(text, basis).format() catch e { "{e.column}: {e.message}" }
 }
 
 test "a mistake is reported with its column" {
-  expect problem(each("", "i|0,0>", "1.2.3|0,0>", "."))
+  expect reading(each("", "i|0,0>", "1.2.3|0,0>", "."), :product)
     == "1: expected a number, a square root or a ket"
-  expect problem("1/2") == "4: expected a ket, such as |1,-1/2>"
-  expect problem("1 + |0,0>") == "1: this term has no ket"
-  expect problem("−|0,0⟩ + 1") == "10: this term has no ket"
-  expect problem(each("1 1/2|0,0>", "1\u{2009}1/2|0,0>"))
+  expect reading("1/2", :product) == "4: expected a ket, such as |1,-1/2>"
+  expect reading("1 + |0,0>", :product) == "1: this term has no ket"
+  expect reading("−|0,0⟩ + 1", :product) == "10: this term has no ket"
+  expect reading(each("1 1/2|0,0>", "1\u{2009}1/2|0,0>"), :product)
     == "3: expected +, - or the end of the answer"
-  expect problem("1/2√3 |0,0>") == "4: a/b c is ambiguous, so write a/(b c) or (a/b) c"
-  expect problem("|0,0>/0") == "6: can't divide by zero"
-  expect problem("1/|0,0>") == "2: can't divide by a ket"
-  expect problem("|0,0> |1,1>") == "7: expected + or - between two kets"
-  expect problem("|1/3,0>") == "2: m {half.requirement}"
-  expect problem("√2|0,0> + √3|0,0>") == "11: the coefficients of |0,0⟩ don't add to a single root"
-  expect problem(each("√(-1)", "√√2", "√|0,0>"))
+  expect reading("1/2√3 |0,0>", :product) == "4: a/b c is ambiguous, so write a/(b c) or (a/b) c"
+  expect reading("|0,0>/0", :product) == "6: can't divide by zero"
+  expect reading("1/|0,0>", :product) == "2: can't divide by a ket"
+  expect reading("|0,0> |1,1>", :product) == "7: expected + or - between two kets"
+  expect reading("|1/3,0>", :product) == "2: m {half.requirement}"
+  expect reading("√2|0,0> + √3|0,0>", :product)
+    == "11: the coefficients of |0,0⟩ don't add to a single root"
+  expect reading(each("√(-1)", "√√2", "√|0,0>"), :product)
     == "1: what's under a root must be a fraction that isn't negative"
-  expect problem(each("(", "√").repeat(100_000)) == "201: this is nested too deeply"
+  expect reading(each("(", "√").repeat(100_000), :product) == "201: this is nested too deeply"
 }
 
 test "nesting is limited to 199 levels" {
-  expect problem("(".repeat(199) + "|0,0>" + ")".repeat(199)) == "none"
-  expect problem("(".repeat(200) + "|0,0>" + ")".repeat(200)) == "201: this is nested too deeply"
+  expect reading("(".repeat(199) + "|0,0>" + ")".repeat(199), :product) == "|0,0⟩"
+  expect reading("(".repeat(200) + "|0,0>" + ")".repeat(200), :product)
+    == "201: this is nested too deeply"
 }
 
 fn is_equal(found: Root, meant: Surd) -> Bool {
@@ -66,7 +70,7 @@ fn is_equal(found: Root, meant: Surd) -> Bool {
 
 // Returns what's wrong with how the answer is read, or none if it's read as it was meant.
 fn misreading(text: Str, meaning: List<Surd>?) -> Text? {
-  found = parse(text) catch e {
+  found = parse(text, :product) catch e {
     is_expected = meaning is none and e.message.ends_with("don't add to a single root")
     return if is_expected { none } else { "{text} is refused: {e.message}" }
   }
@@ -121,8 +125,8 @@ test "a plus before the first term of any sum changes nothing" (seed: u64) {
 const plus_minus = "+- is ambiguous, so write + or -"
 const root_of_one = "√1/b is ambiguous, so write √(1/b)"
 
-// Returns the problem with a generated answer, by searching its text. Its kets have no +-.
-fn first_ambiguity(text: Str) -> Text {
+// Finds a generated answer's mistake by searching its text. Its kets have no +-.
+fn first_ambiguity(text: Str) -> Text? {
   chars = text.replace("−", "-").char_list()
   for at in 0..chars.size {
     if chars[at..] is ['+', '-', ..] { return "{at + 1}: {plus_minus}" }
@@ -133,7 +137,7 @@ fn first_ambiguity(text: Str) -> Text {
     if under is ['1', '/', '0'..='9', ..] { return "{at + 1}: {root_of_one}" }
   }
 
-  "none"
+  none
 }
 
 test "a well-formed answer is unreadable just at its first ambiguity" (seed: u64) {
@@ -141,11 +145,16 @@ test "a well-formed answer is unreadable just at its first ambiguity" (seed: u64
   for depth in 1..=5 {
     for _ in 0..4 {
       answer = written.any_answer(edit rng, depth)
-      found = problem(pasting.lookalike(edit rng, answer.text, pasting.line_breaks))
+      text = pasting.lookalike(edit rng, answer.text, pasting.line_breaks)
+      found = reading(text, :product)
 
       // Unlike roots may be met first.
-      expect found == first_ambiguity(answer.text)
-        or (answer.values is none and found.ends_with("don't add to a single root"))
+      if answer.values is none and found.ends_with("don't add to a single root") { continue }
+
+      match first_ambiguity(answer.text) {
+        some(mistake) => { expect found == mistake }
+        none => { expect parse(text, :product) succeeds }
+      }
     }
   }
 }
@@ -154,14 +163,14 @@ test "+- is ambiguous wherever it's put outside a ket" {
   tokens = "- ( 2 * √ ( 1 / 2 ) |+1,-1> + sqrt 3 |0,0> - |-1,1> ) / 2".words().list()
   at = each(0..=tokens.size)
   before = tokens[..at].join(each("", " "))
-  expect problem(before + each("+-", "+−", "+–", "+\u{200b}-") + tokens[at..].join(""))
+  expect reading(before + each("+-", "+−", "+–", "+\u{200b}-") + tokens[at..].join(""), :product)
     == "{before.char_count() + 1}: {plus_minus}"
 }
 
 test "+- isn't blamed inside a ket, or after another mistake" {
-  expect problem("|+-1,0>") == "2: m {half.requirement}"
-  expect problem("|0, +-1>") == "5: m {half.requirement}"
-  expect problem("|0,0>/0 +- |1,1>") == "6: can't divide by zero"
+  expect reading("|+-1,0>", :product) == "2: m {half.requirement}"
+  expect reading("|0, +-1>", :product) == "5: m {half.requirement}"
+  expect reading("|0,0>/0 +- |1,1>", :product) == "6: can't divide by zero"
 }
 
 test "a root before a slash is ambiguous just if it's of a bare 1, and a digit follows" {
@@ -172,21 +181,22 @@ test "a root before a slash is ambiguous just if it's of a bare 1, and a digit f
       gap = [1, 2, 4].map(bit => if gaps & bit == 0 { "" } else { " \u{a0}" })
       text = "|0,0> {root}{gap[0]}{under}{gap[1]}/{gap[2]}{divisor}"
       if under == "1" and divisor[0].is_digit() {
-        expect problem(text) == "7: {root_of_one}"
+        expect reading(text, :product) == "7: {root_of_one}"
       } else {
-        expect parse(text) == sum_of([("0 0", square, times)])
+        expect parse(text, :product) == sum_of([("0 0", square, times)])
       }
     }
   }
 }
 
 test "√1/b is reported at its own root, wherever that is" {
-  expect problem(each("1/√1/2|0,0>", "(-√1/2)|0,0>", "2√√1/4|0,0>", "2 √1/0|0,0>"))
+  expect reading(each("1/√1/2|0,0>", "(-√1/2)|0,0>", "2√√1/4|0,0>", "2 √1/0|0,0>"), :product)
     == "3: {root_of_one}"
 }
 
 test "a root of 1 is read if no digit is its divisor" {
-  expect parse(each("√1|0,0>", "√1/.5|0,0>/2", "(√1)/2*2|0,0>")) == sum_of([("0 0", 1, 1)])
+  expect parse(each("√1|0,0>", "√1/.5|0,0>/2", "(√1)/2*2|0,0>"), :product)
+    == sum_of([("0 0", 1, 1)])
 }
 
 test "what's printed reads back" (terms: List<(Ket, Int, u16)>, basis: Basis) {
@@ -201,7 +211,7 @@ test "what's printed reads back" (terms: List<(Ket, Int, u16)>, basis: Basis) {
 const pieces = ["|1,0>", "|0,1⟩", "|", "(", ")", "√", "+", "-", "*", "/", "0", "2", ".", " ", "é"]
 
 test "any jumble is read or refused, without a panic" (choices: List<u8>) {
-  _ = problem(choices.map(choice => pieces[Int(choice) % pieces.size]).join(""))
+  _ = reading(choices.map(choice => pieces[Int(choice) % pieces.size]).join(""), :product)
 }
 
 test "a combined ket is the same with its names or without them" {
@@ -218,30 +228,26 @@ test "a combined ket is the same with its names or without them" {
 test "any other naming is unreadable" {
   reason = "expected J and then M, as in |3/2,1/2> or |J=3/2, M=1/2>"
   for text in ["|M=0, J=1>", "|S=1, M=0>", "|j1=1, m=0>", "|J 1, M 0>", "|JJ=1, M=0>", "|J,M>"] {
-    expect problem(text, :combined) == "2: {reason}"
+    expect reading(text, :combined) == "2: {reason}"
   }
 
   for text in ["|J=1, 0>", "|J=1, J=0>", "|J=1, Mz=0>", "|J=1, M:0>", "|1.0, M=0>"] {
-    expect problem(text, :combined) == "7: {reason}"
+    expect reading(text, :combined) == "7: {reason}"
   }
 }
 
 test "a product ket can't be named" {
-  expect problem(each("|J=1, M=0>", "|m1=1, m2=0>")) == "2: m {half.requirement}"
+  expect reading(each("|J=1, M=0>", "|m1=1, m2=0>"), :product) == "2: m {half.requirement}"
 }
 
 test "a mistake in a combined ket speaks of J and M" {
-  expect problem("|1/3,0>", :combined) == "2: J {half.requirement}"
-  expect problem("|1,1/3>", :combined) == "4: M {half.requirement}"
-  expect problem("|J= 0.7, M=0>", :combined) == "5: J {half.requirement}"
-  expect problem(each("|J=1, M=+-1>", "|J=1, M=- 1>"), :combined) == "9: M {half.requirement}"
-  expect problem("1/2", :combined) == "4: expected a ket, such as |J=3/2, M=1/2>"
-  expect problem("√2|0,0> + √3|J=0,M=0>", :combined)
+  expect reading("|1/3,0>", :combined) == "2: J {half.requirement}"
+  expect reading("|1,1/3>", :combined) == "4: M {half.requirement}"
+  expect reading("|J= 0.7, M=0>", :combined) == "5: J {half.requirement}"
+  expect reading(each("|J=1, M=+-1>", "|J=1, M=- 1>"), :combined) == "9: M {half.requirement}"
+  expect reading("1/2", :combined) == "4: expected a ket, such as |J=3/2, M=1/2>"
+  expect reading("√2|0,0> + √3|J=0,M=0>", :combined)
     == "11: the coefficients of |J=0, M=0⟩ don't add to a single root"
-}
-
-fn reading(text: Str, basis: Basis) -> Text {
-  parse(text, basis).format() catch e { "{e.column}: {e.message}" }
 }
 
 test "but for its kets' names, an answer is read alike in either basis" (seed: u64) {
@@ -257,7 +263,7 @@ const ket_pieces = ["J=1", "m=0", "j", "M", "=", ",", "1/2", "-", " ", "é", ">"
 
 test "any jumble in a combined ket is read or refused, without a panic" (choices: List<u8>) {
   jumble = choices.map(choice => ket_pieces[Int(choice) % ket_pieces.size]).join("")
-  _ = problem("|{jumble}", :combined)
+  _ = reading("|{jumble}", :combined)
 }
 
 // Returns every way to write `count` signs, with or without a space after each.
@@ -291,5 +297,5 @@ test "a term's signs are one sign or + -, or between terms + +" {
 test "a mistake after + - is reported as it is after a minus" {
   before = each("", "(", "|1,1> ")
   rest = each("", "x", "1 + |0,0>", "√1/2|0,0>", "|0,0>/0")
-  expect problem("{before}+ -{rest}") == problem("{before}  -{rest}")
+  expect reading("{before}+ -{rest}", :product) == reading("{before}  -{rest}", :product)
 }

@@ -16,7 +16,7 @@ fn rejection(
 
 // The right answer is (|1,-1> + 2|0,0> + |-1,1>) / √6.
 fn graded(text: Str) -> Verdict {
-  grade(ladder.state_of(samples.label("1 1 2 0")).expansion, answer.parse(text))
+  grade(ladder.state_of(samples.label("1 1 2 0")).expansion, answer.parse(text, :product))
 }
 
 test "of all the ways to reverse signs, only none and all are accepted" {
@@ -67,7 +67,7 @@ test "a grade doesn't depend on fractions being in lowest terms" {
     "0.41|1,-1> + 0.82|0,0> + |-1,1>/√6",
   )
   state = ladder.state_of(samples.label("1 1 2 0"))
-  expect grade(state.expansion, unreduced(answer.parse(text))) == graded(text)
+  expect grade(state.expansion, unreduced(answer.parse(text, :product))) == graded(text)
 }
 
 test "a multiple of the state is only scaled wrongly" (numerator: i16, denominator: u16) {

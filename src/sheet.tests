@@ -11,7 +11,7 @@ pub const heading_advice =
 pub const order_advice =
   "an answer needs a `spins` line and then a `state` or `product` line above it"
 
-fn problem(numbers: Str, answers: [(Str, Str)]) -> Problem {
+fn combined_problem(numbers: Str, answers: [(Str, Str)]) -> Problem {
   submissions = answers.map(((student, answer)) => Submission { student, answer })
   Problem { question: :state(samples.label(numbers)), submissions }
 }
@@ -30,19 +30,20 @@ test "each answer belongs to the spins and the state above it" {
     state 0 0
     """
   expect parse(text) == [
-    problem("1 1/2 3/2 1/2", [("Ada Lovelace", "|1,0>"), ("Émilie", "")]),
-    problem("1 1/2 1/2 -1/2", [("Statesman", "see: my notes")]),
-    problem("1 1 0 0", []),
+    combined_problem("1 1/2 3/2 1/2", [("Ada Lovelace", "|1,0>"), ("Émilie", "")]),
+    combined_problem("1 1/2 1/2 -1/2", [("Statesman", "see: my notes")]),
+    combined_problem("1 1 0 0", []),
   ]
 }
 
 test "a sheet that was saved on Windows is read" {
   expect parse("\u{feff}spins 0 0\r\nstate 0 0\r\nAda: x\r\n")
-    == [problem("0 0 0 0", [("Ada", "x")])]
+    == [combined_problem("0 0 0 0", [("Ada", "x")])]
 }
 
 test "a name can't control the instructor's terminal" {
-  expect parse("spins 0 0\nstate 0 0\n\x1b[2J: x") == [problem("0 0 0 0", [("\u{fffd}[2J", "x")])]
+  expect parse("spins 0 0\nstate 0 0\n\x1b[2J: x")
+    == [combined_problem("0 0 0 0", [("\u{fffd}[2J", "x")])]
 }
 
 fn complaint(text: Str) -> Text {
@@ -66,14 +67,14 @@ test "new spins don't inherit the last state" {
 
 test "a heading with a no-break space is still a heading" {
   expect parse("spins 1 0\nstate 1 1\nAda: x\nState\u{a0}: 1 -1\nBen: y")
-    == [problem("1 0 1 1", [("Ada", "x")]), problem("1 0 1 -1", [("Ben", "y")])]
+    == [combined_problem("1 0 1 1", [("Ada", "x")]), combined_problem("1 0 1 -1", [("Ben", "y")])]
 }
 
 test "sheets that were saved on Windows can be joined" {
   first = "\u{feff}Spins: 1 0\r\nState: 1 1\r\nAda: x\r\n"
   second = "\u{feff}Spins: 0 1\r\nState: 1 1\r\n"
   expect parse(first + second + "\u{feff}Ben: y\r\n")
-    == [problem("1 0 1 1", [("Ada", "x")]), problem("0 1 1 1", [("Ben", "y")])]
+    == [combined_problem("1 0 1 1", [("Ada", "x")]), combined_problem("0 1 1 1", [("Ben", "y")])]
 }
 
 fn any_heading(edit rng: Rng, word: Str, first: Half, second: Half) -> Text {
@@ -152,7 +153,7 @@ test "however a name starts, its line is a comment or is read just once" {
     is_comment = name.starts_with("#") and not "0123456789".has(name[1])
     between = if is_comment { List<(Str, Str)>() } else { [(name, "y")] }
     expect parse("spins 0 0\nstate 0 0\nAda: x\n{first}{second}7: y\nBen: z")
-      == [problem("0 0 0 0", [("Ada", "x")] + between + [("Ben", "z")])]
+      == [combined_problem("0 0 0 0", [("Ada", "x")] + between + [("Ben", "z")])]
   }
 }
 
@@ -203,7 +204,7 @@ test "an answer is taken for a heading just if it has no ket and ends in two num
       if not opening.has('|') and heading_numbers.has(first) and heading_numbers.has(second) {
         expect complaint(text).starts_with("3: this looks like a heading")
       } else {
-        expect parse(text) == [problem("0 0 0 0", [("Student 1", answer.trim())])]
+        expect parse(text) == [combined_problem("0 0 0 0", [("Student 1", answer.trim())])]
       }
     }
   }
@@ -219,14 +220,14 @@ test "nothing else in an answer makes a line a heading" (answer: Text) {
     expect complaint(text).starts_with("3: this looks like a heading")
   } else {
     trimmed = unicode.trim_where(line, char => pasted.as_seen("{char}").is_blank())
-    expect parse(text) == [problem("0 0 0 0", [("Spinelli", trimmed)])]
+    expect parse(text) == [combined_problem("0 0 0 0", [("Spinelli", trimmed)])]
   }
 }
 
 test "a name alone doesn't make a line a mistyped heading" {
   answer = each("|0,0>", "no idea", "")
   expect parse("spins 0 0\nstate 0 0\nJo (Ohio State): {answer}")
-    == [problem("0 0 0 0", [("Jo (Ohio State)", answer)])]
+    == [combined_problem("0 0 0 0", [("Jo (Ohio State)", answer)])]
 }
 
 test "a product heading is refused for the same mistakes as a state's" {
@@ -250,5 +251,6 @@ test "a name that's only like a product heading is a student's" {
     ("Products", "|0,0>"),
     ("Jo (product design)", "no idea"),
   )
-  expect parse("spins 0 0\nstate 0 0\n{name}: {answer}") == [problem("0 0 0 0", [(name, answer)])]
+  expect parse("spins 0 0\nstate 0 0\n{name}: {answer}")
+    == [combined_problem("0 0 0 0", [(name, answer)])]
 }
