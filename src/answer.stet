@@ -24,7 +24,7 @@ table example_ket(basis: Basis) -> Str {
 }
 
 // Every ket is read as one of `basis`, since |1,0> could be of either.
-pub fn parse(text: Str, basis: Basis = :product) -> Expansion {
+pub fn parse(text: Str, basis: Basis) -> Expansion {
   // This has no line breaks, so a column is enough to locate a mistake.
   plain = pasted.as_seen(text)
   var input = scan.new(plain)

@@ -26,7 +26,7 @@ pub type ProductLabel {
 pub type Basis = product | combined
 
 // A term of a sum, |m1, m2⟩ or |J, M⟩. It may be one that a student made up.
-pub data Ket { first: Half, second: Half, basis: Basis = :product }
+pub data Ket { first: Half, second: Half, basis: Basis }
 
 // Whether `number` is one of highest, highest - 1, …, lowest. All three are doubled.
 pub spec fn is_in_series(number: Int, lowest: Int, highest: Int) -> Bool {
@@ -185,7 +185,7 @@ fn check_projection(index: Int, m: Half, spin: Half) {
   if m.is_whole() != spin.is_whole() { fail Refusal.m_out_of_step(index, m, spin) }
 }
 
-pub fn ProductLabel.ket(self) -> Ket { Ket { first: @first, second: @second } }
+pub fn ProductLabel.ket(self) -> Ket { Ket { first: @first, second: @second, basis: :product } }
 
 // Returns M, which is m1 + m2.
 pub fn ProductLabel.projection(self) -> Half { Half { twice: @first.twice + @second.twice } }

@@ -52,18 +52,19 @@ fn find_top(label: Label) -> Step {
   var ket = Ket {
     first: spins.first,
     second: Half { twice: label.total.twice - spins.first.twice },
+    basis: :product,
   }
 
   var coefficient = Root.one(), unscaled = Expansion(), balances = List<Balance>()
   unscaled.set(ket, coefficient)
 
   while ket.second != spins.second {
-    next = Ket { first: ket.first.plus(-1), second: ket.second.plus(1) }
+    next = Ket { first: ket.first.plus(-1), second: ket.second.plus(1), basis: :product }
     known_factor = raising_factor(spins.second, ket.second)
     next_factor = raising_factor(spins.first, next.first)
     coefficient = coefficient.times(known_factor).over(next_factor).negated()
 
-    raised = Ket { first: ket.first, second: next.second }
+    raised = Ket { first: ket.first, second: next.second, basis: :product }
     balances.push(Balance { ket: raised, known_factor, next_factor, next_coefficient: coefficient })
     unscaled.set(next, coefficient)
     ket = next

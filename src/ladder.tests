@@ -32,7 +32,7 @@ fn expect_true_coefficients(label: Label) {
     m2 = label.projection.twice - m1
     if m2.abs() > label.spins.second.twice { continue }
 
-    ket = Ket { first: Half { twice: m1 }, second: Half { twice: m2 } }
+    ket = Ket { first: Half { twice: m1 }, second: Half { twice: m2 }, basis: :product }
     expect_racah(terms.get(ket) else Root.zero(), label, m1, m2)
   }
 }

@@ -23,7 +23,12 @@ pub type Product {
       first: state.label.total,
       second: state.label.projection,
       basis: :combined,
-    }) == state.expansion.terms.get(Ket { first: @label.first, second: @label.second })
+    })
+      == state.expansion.terms.get(Ket {
+        first: @label.first,
+        second: @label.second,
+        basis: :product,
+      })
   }
 
   claim every ket, _ in @expansion.terms {

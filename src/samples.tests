@@ -13,7 +13,7 @@ pub fn number(text: Str) -> Half { half.parse(text) else panic("a sample isn't a
 // Takes "m1 m2".
 pub fn ket(text: Str) -> Ket {
   numbers = text.words().map(word => number(word))
-  Ket { first: numbers[0], second: numbers[1] }
+  Ket { first: numbers[0], second: numbers[1], basis: :product }
 }
 
 // Takes "j1 j2 J M".

@@ -39,7 +39,8 @@ fn highest_ket(label: Label) -> Ket {
   claim every ket: Ket { is_highest(label, ket) == (ket == result) }
 
   first = min(label.spins.first.twice, label.projection.twice + label.spins.second.twice)
-  Ket { first: Half { twice: first }, second: Half { twice: label.projection.twice - first } }
+  second = label.projection.twice - first
+  Ket { first: Half { twice: first }, second: Half { twice: second }, basis: :product }
 }
 
 // Returns none unless the sum is the state that the label names.

@@ -39,7 +39,7 @@ spec fn weight(sum: Expansion, common: Int, m1: Int, m2: Int) -> Int {
 
   first = Twice.of(m1) else return 0
   second = Twice.of(m2) else return 0
-  ket = Ket { first: Half { twice: first }, second: Half { twice: second } }
+  ket = Ket { first: Half { twice: first }, second: Half { twice: second }, basis: :product }
   coefficient = sum.terms.get(ket) else return 0
   coefficient.signed_square.numerator_over(common)
 }
@@ -93,7 +93,7 @@ pub fn has_total_spin(label: Label, sum: Expansion, common: Nat) -> Bool {
       }
     }
 
-    ket = Ket { first: Half { twice: m1 }, second: Half { twice: m - m1 } }
+    ket = Ket { first: Half { twice: m1 }, second: Half { twice: m - m1 }, basis: :product }
     if not is_balanced_at(label, sum, common, ket) { return false }
     m1 += 2
   }
@@ -129,7 +129,7 @@ fn weight_of(sum: Expansion, common: Nat, m1: Int, m2: Int) -> Integer {
 
   first = Twice.of(m1) else return Integer.from_int(0)
   second = Twice.of(m2) else return Integer.from_int(0)
-  ket = Ket { first: Half { twice: first }, second: Half { twice: second } }
+  ket = Ket { first: Half { twice: first }, second: Half { twice: second }, basis: :product }
   coefficient = sum.terms.get(ket) else return Integer.from_int(0)
   square = coefficient.signed_square
   division = common.div_rem(square.denominator) else panic("a denominator is never zero")
