@@ -7,7 +7,7 @@ pub type Spins { pub readonly first: Half, pub readonly second: Half }
   claim @first.twice + @second.twice <= 2 * half.max_size
 
 // The name of a combined state that exists, |J, M⟩.
-pub type Label {
+pub type CombinedLabel {
   pub readonly spins: Spins,
   pub readonly total: Half,
   pub readonly projection: Half,
@@ -97,7 +97,7 @@ pub fn Spins.new(first: Half, second: Half) -> Spins {
 pub fn Spins.highest_total(self) -> Half { Half { twice: @first.twice + @second.twice } }
 pub fn Spins.lowest_total(self) -> Half { Half { twice: (@first.twice - @second.twice).abs() } }
 
-pub fn Label.new(spins: Spins, total: Half, projection: Half) -> Label {
+pub fn CombinedLabel.new(spins: Spins, total: Half, projection: Half) -> CombinedLabel {
   claim succeeds == (can_add_to(spins, total) and is_projection_of(total, projection))
   claim if succeeds {
     result.spins == spins and result.total == total and result.projection == projection
@@ -139,16 +139,19 @@ pub fn Label.new(spins: Spins, total: Half, projection: Half) -> Label {
     fail Refusal.projection_out_of_step(projection, total)
   }
 
-  Label { spins, total, projection }
+  CombinedLabel { spins, total, projection }
 }
 
-pub fn Label.ket(self) -> Ket { Ket { first: @total, second: @projection, basis: :combined } }
-pub fn Label.top(self) -> Label { Label { ..self, projection: @total } }
+pub fn CombinedLabel.ket(self) -> Ket {
+  Ket { first: @total, second: @projection, basis: :combined }
+}
 
-pub fn Label.lowered(self) -> Label {
+pub fn CombinedLabel.top(self) -> CombinedLabel { CombinedLabel { ..self, projection: @total } }
+
+pub fn CombinedLabel.lowered(self) -> CombinedLabel {
   require @projection != @total.negated()
 
-  Label { ..self, projection: @projection.plus(-1) }
+  CombinedLabel { ..self, projection: @projection.plus(-1) }
 }
 
 pub fn ProductLabel.new(spins: Spins, first: Half, second: Half) -> ProductLabel {
@@ -191,8 +194,8 @@ pub fn ProductLabel.ket(self) -> Ket { Ket { first: @first, second: @second, bas
 pub fn ProductLabel.projection(self) -> Half { Half { twice: @first.twice + @second.twice } }
 
 // Returns every combined state of the same spins with M = m1 + m2, from the highest J down.
-pub fn ProductLabel.combined_labels(self) -> List<Label> {
-  claim every label: Label {
+pub fn ProductLabel.combined_labels(self) -> List<CombinedLabel> {
+  claim every label: CombinedLabel {
     result.has(label)
       == (label.spins == @spins and label.projection.twice == @first.twice + @second.twice)
   }
@@ -204,9 +207,13 @@ pub fn ProductLabel.combined_labels(self) -> List<Label> {
   (highest, projection) = (@spins.highest_total(), @projection())
   lowest = max(@spins.lowest_total().twice, projection.twice.abs())
   count = (highest.twice - lowest) / 2 + 1
-  labels =
-    List.filled_by(count, steps => Label { spins: @spins, total: highest.plus(-steps), projection })
-  prove every label: Label {
+  labels = List.filled_by(count, steps => CombinedLabel {
+    spins: @spins,
+    total: highest.plus(-steps),
+    projection,
+  })
+
+  prove every label: CombinedLabel {
     if label.spins == @spins and label.projection == projection {
       labels[(highest.twice - label.total.twice) / 2] == label
     }
@@ -216,16 +223,16 @@ pub fn ProductLabel.combined_labels(self) -> List<Label> {
 }
 
 // The selection rule that keeps a ket out of a state.
-pub type Exclusion = no_such_first | no_such_second | wrong_sum
+pub type CombinedExclusion = no_such_first | no_such_second | wrong_sum
 
-pub spec fn Label.allows(self, ket: Ket) -> Bool {
+pub spec fn CombinedLabel.allows(self, ket: Ket) -> Bool {
   ket.basis is :product
     and is_projection_of(@spins.first, ket.first)
     and is_projection_of(@spins.second, ket.second)
     and ket.first.twice + ket.second.twice == @projection.twice
 }
 
-pub fn Label.exclusion(self, ket: Ket) -> Exclusion? {
+pub fn CombinedLabel.exclusion(self, ket: Ket) -> CombinedExclusion? {
   require ket.basis is :product
   claim (result is none) == @allows(ket)
 
@@ -272,7 +279,7 @@ pub Spins is Shown {
   fn text(self) -> Text { "j1 = {@first} and j2 = {@second}" }
 }
 
-pub Label is Shown {
+pub CombinedLabel is Shown {
   fn text(self) -> Text { "{@ket()}" }
 }
 

@@ -58,7 +58,10 @@ test "there are as many combined states as product states" {
   var count = 0
   for total in -20..=20 {
     for projection in -20..=20 {
-      _ = Label(spins, Half { twice: total }, Half { twice: projection }) catch _ { continue }
+      _ = CombinedLabel(spins, Half { twice: total }, Half { twice: projection }) catch _ {
+        continue
+      }
+
       count += 1
     }
   }

@@ -1,11 +1,11 @@
 // Writes out a worked solution: the ladder's steps, or how a product state is read off.
-import ./coupling { Label }
+import ./coupling { CombinedLabel }
 import ./ladder { Lowering, Step, Top }
-import ./product { Product }
+import ./product_state { ProductState }
 import ./root { Root }
-import ./state { State }
+import ./combined_state { CombinedState }
 
-pub fn introduction(label: Label) -> Text {
+pub fn introduction(label: CombinedLabel) -> Text {
   """
     Deriving {label} for {label.spins}, in terms of |m1,m2⟩.
     J± = J1± + J2±, and each acts by J± |j,m⟩ = √(j(j+1) - m(m±1)) |j,m±1⟩.
@@ -22,7 +22,7 @@ pub fn format_step(number: Int, step: Step) -> Text {
   "Step {number}: {goal}\n  " + lines.join("\n  ")
 }
 
-fn top_lines(top: Top, state: State) -> List<Text> {
+fn top_lines(top: Top, state: CombinedState) -> List<Text> {
   if top.balances.is_empty() {
     return ["Only one product state has m1 + m2 = {state.label.projection}:", "  {state.format()}"]
   }
@@ -48,7 +48,7 @@ fn top_lines(top: Top, state: State) -> List<Text> {
   ]
 }
 
-fn lowering_lines(lowering: Lowering, state: State) -> List<Text> {
+fn lowering_lines(lowering: Lowering, state: CombinedState) -> List<Text> {
   lowered = lowering.factor.format_times("{state.label}")
   var lines: List<Text> = [
     "Apply J- to the combined state, and to each of its kets:",
@@ -64,7 +64,7 @@ fn lowering_lines(lowering: Lowering, state: State) -> List<Text> {
   lines + ["Divide by {lowering.factor.format()}:", "  {state.format()}"]
 }
 
-pub fn format_product(product: Product) -> Text {
+pub fn format_product(product: ProductState) -> Text {
   label = product.label
   var text = "The combined states of {label.spins} with M = {label.projection()}:\n"
   for state in product.combined_states { text.add("  {state.format()}\n") }

@@ -1,10 +1,10 @@
 // Turns an answer, as the student wrote it, into what the student is told.
 import ./answer
-import ./coupling { Ket, Label, ProductLabel }
+import ./coupling { Ket, CombinedLabel, ProductLabel }
 import ./expansion { Expansion }
 import ./grading { Mistakes, Scaling, Signs }
 import ./half { Half }
-import ./product { Product }
+import ./product_state { ProductState }
 import ./question { Solution }
 
 pub type Outcome = accepted | rejected | unreadable
@@ -64,7 +64,7 @@ fn explain(solution: Solution, given: Expansion, mistakes: Mistakes) -> List<Tex
   lines
 }
 
-fn is_right_if_exchanged(product: Product, given: Expansion) -> Bool {
+fn is_right_if_exchanged(product: ProductState, given: Expansion) -> Bool {
   spec exchanged = product.exchanged_expansion()
   claim result == (grading.agrees(exchanged, given, 1) or grading.agrees(exchanged, given, -1))
 
@@ -80,7 +80,7 @@ fn why_forbidden(solution: Solution, ket: Ket) -> Text {
   broken_rule else "its coefficient cancels to zero in this state"
 }
 
-fn explain_exclusion(label: Label, ket: Ket) -> Text? {
+fn explain_exclusion(label: CombinedLabel, ket: Ket) -> Text? {
   match try label.exclusion(ket) {
     :no_such_first => "a spin of {label.spins.first} has no m1 = {ket.first}"
     :no_such_second => "a spin of {label.spins.second} has no m2 = {ket.second}"

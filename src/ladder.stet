@@ -1,13 +1,13 @@
 // Derives combined states as a student would: find |J, M=J⟩, and lower it a step at a time.
 // Each step keeps its working, so that it can be printed.
-import ./coupling { Ket, Label, Spins }
+import ./coupling { Ket, CombinedLabel, Spins }
 import ./expansion { Expansion }
 import ./half { Half }
 import ./rational { Rational }
 import ./root { Root }
-import ./state { State }
+import ./combined_state { CombinedState }
 
-pub data Step { working: Working, state: State }
+pub data Step { working: Working, state: CombinedState }
 pub type Working = top(Top) | lowering(Lowering)
 
 // The working for J+ |J, M=J⟩ = 0.
@@ -19,14 +19,14 @@ pub data Balance { ket: Ket, known_factor: Root, next_factor: Root, next_coeffic
 
 // The working for J- |J, M⟩ = factor |J, M-1⟩.
 pub data Lowering {
-  above: Label,
+  above: CombinedLabel,
   factor: Root,
   images: List<(Ket, Expansion)>,  // what J- makes of each ket in the state above
   collected: Expansion,            // the images, weighted by those kets' coefficients and added up
 }
 
 // Calls `visit` with each step from the top of the ladder down to `target`, and returns that state.
-pub fn derive<E>(target: Label, visit: fn(Step) fails E) -> State {
+pub fn derive<E>(target: CombinedLabel, visit: fn(Step) fails E) -> CombinedState {
   claim if succeeds { result.label == target }
 
   var step = find_top(target.top())
@@ -39,13 +39,13 @@ pub fn derive<E>(target: Label, visit: fn(Step) fails E) -> State {
   step.state
 }
 
-pub fn state_of(label: Label) -> State {
+pub fn state_of(label: CombinedLabel) -> CombinedState {
   claim result.label == label
 
   derive(label, _ => {})
 }
 
-fn find_top(label: Label) -> Step {
+fn find_top(label: CombinedLabel) -> Step {
   spins = label.spins
 
   // The Condon-Shortley convention makes the term with the highest m1 positive.
@@ -75,7 +75,7 @@ fn find_top(label: Label) -> Step {
   Step { working: :top(Top { balances, unscaled, norm }), state: top }
 }
 
-fn lower(above: State) -> Step {
+fn lower(above: CombinedState) -> Step {
   label = above.label
   var images = List<(Ket, Expansion)>(), collected = Expansion()
   for ket, coefficient in above.expansion.terms {
@@ -117,6 +117,6 @@ fn raising_factor(spin: Half, projection: Half) -> Root {
   lowering_factor(spin, projection.negated())
 }
 
-fn checked_state(label: Label, take sum: Expansion) -> State {
-  State.checked(label, sum) else panic("a derived state is the one that its label names")
+fn checked_state(label: CombinedLabel, take sum: Expansion) -> CombinedState {
+  CombinedState.checked(label, sum) else panic("a derived state is the one that its label names")
 }

@@ -26,7 +26,7 @@ test "each step is one lower than the last" {
   expect projections == ["5/2", "3/2", "1/2", "-1/2"]
 }
 
-fn expect_true_coefficients(label: Label) {
+fn expect_true_coefficients(label: CombinedLabel) {
   terms = state_of(label).expansion.terms
   for m1 in -label.spins.first.twice..=label.spins.first.twice by 2 {
     m2 = label.projection.twice - m1

@@ -3,13 +3,13 @@
 import cli
 import io
 import system
-import ./coupling { Label, ProductLabel, Refusal, Spins }
+import ./coupling { CombinedLabel, ProductLabel, Refusal, Spins }
 import ./derivation
 import ./feedback { Outcome }
 import ./half { Half }
 import ./ladder
 import ./measurement
-import ./product { Product }
+import ./product_state { ProductState }
 import ./question { Question }
 import ./sheet { Problem, Submission }
 
@@ -40,12 +40,12 @@ fn print_states(spins: Spins) {
   for steps in 0..=(highest.twice - lowest.twice) / 2 {
     Console.print("")
     total = highest.plus(-steps)
-    bottom = Label(spins, total, total.negated())
+    bottom = CombinedLabel(spins, total, total.negated())
     _ = ladder.derive(bottom, step => Console.print(step.state.format()))
   }
 }
 
-fn print_derivation(label: Label) {
+fn print_derivation(label: CombinedLabel) {
   Console.print("{derivation.introduction(label)}\n")
   var step_number = 0
   state = ladder.derive(label, step => {
@@ -56,13 +56,13 @@ fn print_derivation(label: Label) {
   Console.print(measurement.format(state))
 }
 
-fn print_measurement(label: Label) {
+fn print_measurement(label: CombinedLabel) {
   state = ladder.state_of(label)
   Console.print("{state.format()}\n\n{measurement.format(state)}")
 }
 
 fn print_product(label: ProductLabel) {
-  product = Product(label)
+  product = ProductState(label)
   Console.print("{derivation.format_product(product)}\n\n{measurement.format_total_spin(product)}")
 }
 
@@ -183,11 +183,11 @@ fn totals(outcomes: [Outcome]) -> Text {
 fn run(command: Command) -> u8 {
   match command {
     :states(j1, j2) => print_states(Spins(j1, j2))
-    :derive(j1, j2, j, m) => print_derivation(Label(Spins(j1, j2), j, m))
-    :measure(j1, j2, j, m) => print_measurement(Label(Spins(j1, j2), j, m))
+    :derive(j1, j2, j, m) => print_derivation(CombinedLabel(Spins(j1, j2), j, m))
+    :measure(j1, j2, j, m) => print_measurement(CombinedLabel(Spins(j1, j2), j, m))
     :product(j1, j2, m1, m2) => print_product(ProductLabel(Spins(j1, j2), m1, m2))
     :check(j1, j2, j, m, written) =>
-      return check_answer(:state(Label(Spins(j1, j2), j, m)), written.text())
+      return check_answer(:state(CombinedLabel(Spins(j1, j2), j, m)), written.text())
     :check_product(j1, j2, m1, m2, written) =>
       return check_answer(:product(ProductLabel(Spins(j1, j2), m1, m2)), written.text())
     :grade(file) => return grade_problems(read_sheet(file.path()))

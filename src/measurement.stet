@@ -4,16 +4,16 @@ import unicode
 import ./coupling { Ket }
 import ./expansion { Expansion }
 import ./half { Half }
-import ./product { Product }
+import ./product_state { ProductState }
 import ./rational { MathBig, Rational }
-import ./state { State }
+import ./combined_state { CombinedState }
 
-pub fn format(state: State) -> Text {
+pub fn format(state: CombinedState) -> Text {
   "Measuring the z component of each spin gives:\n"
     + format_outcomes(state.expansion, ["m1", "m2"], ket => ["{ket.first}", "{ket.second}"])
 }
 
-pub fn format_total_spin(product: Product) -> Text {
+pub fn format_total_spin(product: ProductState) -> Text {
   "Measuring the total spin gives:\n" + format_outcomes(product.expansion, ["J", "J(J+1)"], ket => [
     "{ket.first}",
     "{eigenvalue(ket.first)}",

@@ -1,7 +1,7 @@
 // Slow, plain versions for the tests to compare with. They use none of the program's arithmetic or
 // printing.
 import big { Integer }
-import ./coupling { Label }
+import ./coupling { CombinedLabel }
 import ./root { Root }
 
 // Writes a doubled number.
@@ -34,7 +34,7 @@ fn factorials(doubled: [Int]) -> Integer {
 
 // Racah's closed formula, which uses neither lowering nor Go. It returns the numerator and the
 // denominator of the coefficient's square, with the coefficient's sign.
-pub fn racah(label: Label, m1: Int, m2: Int) -> (Integer, Integer) {
+pub fn racah(label: CombinedLabel, m1: Int, m2: Int) -> (Integer, Integer) {
   (j1, j2) = (label.spins.first.twice, label.spins.second.twice)
   (j, m) = (label.total.twice, label.projection.twice)
 
@@ -55,7 +55,7 @@ pub fn racah(label: Label, m1: Int, m2: Int) -> (Integer, Integer) {
 }
 
 // Expects `found` to be the coefficient of |m1, m2⟩ in the state. Both numbers are doubled.
-pub fn expect_racah(found: Root, label: Label, m1: Int, m2: Int) {
+pub fn expect_racah(found: Root, label: CombinedLabel, m1: Int, m2: Int) {
   (numerator, denominator) = racah(label, m1, m2)
   square = found.signed_square
   expect square.numerator.mul(denominator) == numerator.mul(square.denominator.to_integer())

@@ -1,13 +1,13 @@
 // The two kinds of problem that students are set, and their right answers.
-import ./coupling { Basis, Label, ProductLabel, Spins }
+import ./coupling { Basis, CombinedLabel, ProductLabel, Spins }
 import ./expansion { Expansion }
 import ./ladder
-import ./product { Product }
-import ./state { State }
+import ./product_state { ProductState }
+import ./combined_state { CombinedState }
 
 // A combined state is to be expanded in product states, or a product state in combined ones.
-pub type Question = state(Label) | product(ProductLabel)
-pub type Solution = state(State) | product(Product)
+pub type Question = state(CombinedLabel) | product(ProductLabel)
+pub type Solution = state(CombinedState) | product(ProductState)
 
 pub fn Question.spins(self) -> Spins {
   match self {
@@ -21,7 +21,7 @@ pub fn Question.solve(self) -> Solution {
 
   match self {
     :state(label) => :state(ladder.state_of(label))
-    :product(label) => :product(Product(label))
+    :product(label) => :product(ProductState(label))
   }
 }
 

@@ -1,6 +1,6 @@
 // Short ways for tests to write the program's values, or to draw them.
 import random { Rng }
-import ./coupling { Ket, Label, ProductLabel, Spins }
+import ./coupling { Ket, CombinedLabel, ProductLabel, Spins }
 import ./expansion { Expansion }
 import ./half { Half }
 import ./rational { MathBig, Rational }
@@ -17,9 +17,9 @@ pub fn ket(text: Str) -> Ket {
 }
 
 // Takes "j1 j2 J M".
-pub fn label(text: Str) -> Label {
+pub fn label(text: Str) -> CombinedLabel {
   numbers = text.words().map(word => number(word))
-  Label(Spins(numbers[0], numbers[1]), numbers[2], numbers[3])
+  CombinedLabel(Spins(numbers[0], numbers[1]), numbers[2], numbers[3])
 }
 
 // Takes "j1 j2 m1 m2".
@@ -58,12 +58,12 @@ pub fn with_signs_reversed(sum: Expansion, pattern: Int) -> Expansion {
 }
 
 // Returns every combined state of two spins, which are given doubled.
-pub fn all_labels(first: Int, second: Int) -> List<Label> {
+pub fn all_labels(first: Int, second: Int) -> List<CombinedLabel> {
   spins = Spins(Half { twice: first }, Half { twice: second })
-  var labels = List<Label>()
+  var labels = List<CombinedLabel>()
   for total in (first - second).abs()..=first + second by 2 {
     for projection in -total..=total by 2 {
-      labels.push(Label(spins, Half { twice: total }, Half { twice: projection }))
+      labels.push(CombinedLabel(spins, Half { twice: total }, Half { twice: projection }))
     }
   }
 

@@ -8,7 +8,7 @@
 //   Ada: (|1,0> + |0,0>) / sqrt(2)
 import printf
 import unicode
-import ./coupling { Label, ProductLabel, Refusal, Spins }
+import ./coupling { CombinedLabel, ProductLabel, Refusal, Spins }
 import ./half { Half }
 import ./pasted
 import ./question { Question }
@@ -62,7 +62,7 @@ fn Reader.read_line(edit self, line: [u8]) {
       (total, projection) = parse_pair(words[1..], "state J M")
       spins = @spins else fail Malformed { reason: "a state needs a `spins` line above it" }
       @finish_problem()
-      @current = Problem { question: :state(Label(spins, total, projection)) }
+      @current = Problem { question: :state(CombinedLabel(spins, total, projection)) }
     }
     ["product", ..] => {
       (first, second) = parse_pair(words[1..], "product M1 M2")

@@ -4,12 +4,12 @@
 // squares add to one, has the true Clebsch-Gordan coefficients, however it was derived. This shares
 // no formula with the ladder, and doesn't call Go.
 import big { Integer, Nat }
-import ./coupling { Ket, Label }
+import ./coupling { Ket, CombinedLabel }
 import ./expansion { Expansion }
 import ./half { Half, Twice }
 
 // Whether J² multiplies the sum by J(J+1). Every square has to fit over `common`.
-pub spec fn is_eigenstate(label: Label, sum: Expansion, common: Int) -> Bool {
+pub spec fn is_eigenstate(label: CombinedLabel, sum: Expansion, common: Int) -> Bool {
   every ket: Ket {
     if label.allows(ket) { balances_at(label, sum, common, ket) }
   }
@@ -18,7 +18,7 @@ pub spec fn is_eigenstate(label: Label, sum: Expansion, common: Int) -> Bool {
 // One ket's share of that equation, with J² = J1² + J2² + 2 J1z J2z + J1- J2+ + J1+ J2-. The last
 // two bring in the ket's neighbors. All the quantum numbers are doubled, so both sides are 4 times
 // what they are in a textbook.
-spec fn balances_at(label: Label, sum: Expansion, common: Int, ket: Ket) -> Bool {
+spec fn balances_at(label: CombinedLabel, sum: Expansion, common: Int, ket: Ket) -> Bool {
   opaque
 
   (m1, m2) = (ket.first.twice, ket.second.twice)
@@ -80,7 +80,7 @@ proof fn signed_squares_keep_order(a: Int, b: Int, unit: Int) {
   claim (unit * a * a.abs() == unit * b * b.abs()) == (a == b)
 }
 
-pub fn has_total_spin(label: Label, sum: Expansion, common: Nat) -> Bool {
+pub fn has_total_spin(label: CombinedLabel, sum: Expansion, common: Nat) -> Bool {
   claim result == is_eigenstate(label, sum, common.value())
 
   (j1, j2, m) = (label.spins.first.twice, label.spins.second.twice, label.projection.twice)
@@ -101,7 +101,7 @@ pub fn has_total_spin(label: Label, sum: Expansion, common: Nat) -> Bool {
   true
 }
 
-fn is_balanced_at(label: Label, sum: Expansion, common: Nat, ket: Ket) -> Bool {
+fn is_balanced_at(label: CombinedLabel, sum: Expansion, common: Nat, ket: Ket) -> Bool {
   claim result == balances_at(label, sum, common.value(), ket)
 
   (m1, m2) = (ket.first.twice, ket.second.twice)

@@ -2,7 +2,7 @@
 // comes from the one before it, as the program's do, so the two agree only if the program's
 // equations are true.
 import big { Integer }
-import ./coupling { Label, ProductLabel }
+import ./coupling { CombinedLabel, ProductLabel }
 import ./half { Half }
 import ./plain { fraction_text, halved, root_text }
 import ./samples
@@ -50,7 +50,7 @@ fn small_quotient(number: Integer, divisor: Integer) -> Int {
 }
 
 // Returns every product state with the right sum, from the highest m1 down.
-fn all_terms(label: Label) -> List<Term> {
+fn all_terms(label: CombinedLabel) -> List<Term> {
   var terms = List<Term>()
   for steps in 0..=label.spins.first.twice {
     m1 = label.spins.first.twice - 2 * steps
@@ -81,17 +81,17 @@ fn sum_text(terms: [Term]) -> Text {
   signed.join(" ").trim_prefix("+ ")
 }
 
-fn name(label: Label) -> Text {
+fn name(label: CombinedLabel) -> Text {
   "|J={halved(label.total.twice)}, M={halved(label.projection.twice)}⟩"
 }
 
-pub fn state_line(label: Label) -> Text { "{name(label)} = {sum_text(all_terms(label))}" }
+pub fn state_line(label: CombinedLabel) -> Text { "{name(label)} = {sum_text(all_terms(label))}" }
 
-fn at_projection(label: Label, m: Int) -> Label {
-  Label(label.spins, label.total, Half { twice: m }) catch _ { panic("M is on the ladder") }
+fn at_projection(label: CombinedLabel, m: Int) -> CombinedLabel {
+  CombinedLabel(label.spins, label.total, Half { twice: m }) catch _ { panic("M is on the ladder") }
 }
 
-fn top_lines(top: Label) -> List<Text> {
+fn top_lines(top: CombinedLabel) -> List<Text> {
   terms = all_terms(top)
   if terms.size == 1 {
     return ["Only one product state has m1 + m2 = {halved(top.total.twice)}:", state_line(top)]
@@ -118,7 +118,7 @@ fn top_lines(top: Label) -> List<Text> {
   lines + ["The squares add to {total}, so divide by {norm.size()}:", state_line(top)]
 }
 
-fn lowering_lines(above: Label, below: Label) -> List<Text> {
+fn lowering_lines(above: CombinedLabel, below: CombinedLabel) -> List<Text> {
   factor = ladder_factor(above.total.twice, above.projection.twice, -1)
   var lines: List<Text> = [
     "Apply J- to the combined state, and to each of its kets:",
@@ -146,7 +146,7 @@ fn lowering_lines(above: Label, below: Label) -> List<Text> {
   }
 }
 
-fn measurement_lines(label: Label) -> List<Text> {
+fn measurement_lines(label: CombinedLabel) -> List<Text> {
   rows = nonzero(all_terms(label)).map(term => {
     "{halved(term.m1)} {halved(term.m2)} {term.coefficient.probability()}"
   })
@@ -156,7 +156,7 @@ fn measurement_lines(label: Label) -> List<Text> {
 }
 
 // Returns the lines that aren't blank, with no indentation or padding.
-pub fn expected_lines(label: Label) -> List<Text> {
+pub fn expected_lines(label: CombinedLabel) -> List<Text> {
   spins = "j1 = {halved(label.spins.first.twice)} and j2 = {halved(label.spins.second.twice)}"
   var lines: List<Text> = [
     "Deriving {name(label)} for {spins}, in terms of |m1,m2⟩.",

@@ -1,6 +1,6 @@
 // What `states`, `measure`, `derive` and `product` print.
 import server/scenarios { run_command }
-import /src/coupling { Label }
+import /src/coupling { CombinedLabel }
 import /src/samples
 import /src/working
 import ./tool { printed, with_tool }
@@ -150,7 +150,7 @@ test "derive skips the working that does nothing" with scenarios {
   })
 }
 
-fn expect_true_working(label: Label) {
+fn expect_true_working(label: CombinedLabel) {
   (j1, j2) = (label.spins.first, label.spins.second)
   result = run_command("derive {j1} {j2} {label.total} {label.projection}")
   expect result.exit_code == 0

@@ -2,7 +2,7 @@ import ./ladder
 import ./samples { sum_of }
 
 fn is_state(terms: [(Str, Int, Int)]) -> Bool {
-  State.checked(samples.label("1 1 2 0"), sum_of(terms)) is not none
+  CombinedState.checked(samples.label("1 1 2 0"), sum_of(terms)) is not none
 }
 
 test "the squares have to add to exactly one" {
@@ -23,7 +23,7 @@ test "no sign may be reversed, and nor may all of them" {
     right = ladder.state_of(label).expansion
     for pattern in 0..(1 << right.terms.size) {
       sum = samples.with_signs_reversed(right, pattern)
-      expect (State.checked(label, sum) is not none) == (pattern == 0)
+      expect (CombinedState.checked(label, sum) is not none) == (pattern == 0)
     }
   }
 }
@@ -33,7 +33,7 @@ test "the weights of another J are refused" {
   for source in labels {
     sum = ladder.state_of(source).expansion
     for label in labels {
-      expect (State.checked(label, sum) is not none) == (label == source)
+      expect (CombinedState.checked(label, sum) is not none) == (label == source)
     }
   }
 }
@@ -43,7 +43,7 @@ test "a sign is checked even for the largest spins" {
   sign = each(1, -1)
   sum = sum_of([("500000000 499999999", 1, 2), ("499999999 500000000", sign, 2)])
   is_symmetric = label.total == label.spins.highest_total()
-  expect (State.checked(label, sum) is not none) == (is_symmetric == (sign == 1))
+  expect (CombinedState.checked(label, sum) is not none) == (is_symmetric == (sign == 1))
 }
 
 test "a wrong common denominator from Go can't pass a bad state" {

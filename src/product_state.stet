@@ -1,16 +1,16 @@
 // A product state, written in terms of the combined states. The Clebsch-Gordan coefficients make a
 // real orthogonal matrix, so each one is just read off the combined state that it multiplies.
 import big { Nat }
-import ./coupling { Ket, Label, ProductLabel }
+import ./coupling { Ket, CombinedLabel, ProductLabel }
 import ./expansion { Expansion }
 import ./ladder
 import ./rational { MathBig }
 import ./root { Root }
-import ./state { State }
+import ./combined_state { CombinedState }
 
-pub type Product {
+pub type ProductState {
   pub readonly label: ProductLabel,
-  pub readonly combined_states: List<State>,
+  pub readonly combined_states: List<CombinedState>,
   pub readonly expansion: Expansion,
   common_denominator: Nat,  // of the squared coefficients
 }
@@ -38,7 +38,7 @@ pub type Product {
   // The squared coefficients add to exactly one.
   claim rational.add_to_one(@expansion.squares(), @common_denominator.value())
 
-pub fn Product.new(label: ProductLabel) -> Product {
+pub fn ProductState.new(label: ProductLabel) -> ProductState {
   claim result.label == label
 
   combined_states = derive_all(label.combined_labels())
@@ -50,17 +50,17 @@ pub fn Product.new(label: ProductLabel) -> Product {
     panic("a product state's probabilities add to one")
   }
 
-  Product { label, combined_states, expansion: sum, common_denominator }
+  ProductState { label, combined_states, expansion: sum, common_denominator }
 }
 
-fn derive_all(labels: [Label]) -> List<State> {
+fn derive_all(labels: [CombinedLabel]) -> List<CombinedState> {
   claim result.map(state => state.label) == labels
 
   labels.map(label => ladder.state_of(label))
 }
 
 // Returns the sum of the states, each times the coefficient that `ket` has in it.
-fn read_off(states: [State], ket: Ket) -> Expansion {
+fn read_off(states: [CombinedState], ket: Ket) -> Expansion {
   proved require every at, state in states {
     every earlier in states[..at] { earlier.label.total != state.label.total }
   }
@@ -90,12 +90,12 @@ fn read_off(states: [State], ket: Ket) -> Expansion {
 }
 
 // Exchanging j1 with j2, and m1 with m2, multiplies each coefficient by (-1)^(j1 + j2 - J).
-spec fn Product.exchanged_coefficient(self, ket: Ket, coefficient: Root) -> Root {
+spec fn ProductState.exchanged_coefficient(self, ket: Ket, coefficient: Root) -> Root {
   twice_power = @label.spins.first.twice + @label.spins.second.twice - ket.first.twice
   if twice_power % 4 == 0 { coefficient } else { coefficient.negated() }
 }
 
-pub fn Product.exchanged_expansion(self) -> Expansion {
+pub fn ProductState.exchanged_expansion(self) -> Expansion {
   claim every ket: Ket { result.terms.has(ket) == @expansion.terms.has(ket) }
   claim every ket, coefficient in @expansion.terms {
     result.terms.get(ket) == @exchanged_coefficient(ket, coefficient)
@@ -118,4 +118,4 @@ pub fn Product.exchanged_expansion(self) -> Expansion {
   exchanged
 }
 
-pub fn Product.format(self) -> Text { "{@label.ket()} = {@expansion.format()}" }
+pub fn ProductState.format(self) -> Text { "{@label.ket()} = {@expansion.format()}" }

@@ -1,14 +1,14 @@
 // A combined state, written in terms of its parts. Nothing can be proved about the Go that works
-// out the coefficients, so they're checked here, and the claims say that no State skips the check.
+// out the coefficients, so they're checked here, and the claims say that nothing skips the check.
 import big { Nat }
-import ./coupling { Ket, Label }
+import ./coupling { Ket, CombinedLabel }
 import ./expansion { Expansion }
 import ./half { Half }
 import ./rational { MathBig }
 import ./total_spin
 
-pub type State {
-  pub readonly label: Label,
+pub type CombinedState {
+  pub readonly label: CombinedLabel,
   pub readonly expansion: Expansion,
   common_denominator: Nat,  // of the squared coefficients
 }
@@ -29,13 +29,13 @@ pub type State {
   }
 
 // Whether the ket is allowed, and its m1 can't go any higher, or its m2 any lower.
-spec fn is_highest(label: Label, ket: Ket) -> Bool {
+spec fn is_highest(label: CombinedLabel, ket: Ket) -> Bool {
   label.allows(ket)
     and (ket.first.twice == label.spins.first.twice
       or ket.second.twice == -label.spins.second.twice)
 }
 
-fn highest_ket(label: Label) -> Ket {
+fn highest_ket(label: CombinedLabel) -> Ket {
   claim every ket: Ket { is_highest(label, ket) == (ket == result) }
 
   first = min(label.spins.first.twice, label.projection.twice + label.spins.second.twice)
@@ -44,7 +44,7 @@ fn highest_ket(label: Label) -> Ket {
 }
 
 // Returns none unless the sum is the state that the label names.
-pub fn State.checked(label: Label, take sum: Expansion) -> State? {
+pub fn CombinedState.checked(label: CombinedLabel, take sum: Expansion) -> CombinedState? {
   claim if result is some(state) { state.label == label and identical(state.expansion, old sum) }
 
   if sum.terms.any((ket, _) => label.exclusion(ket) is not none) { return none }
@@ -57,7 +57,7 @@ pub fn State.checked(label: Label, take sum: Expansion) -> State? {
   leading = try sum.terms.get(highest_ket(label))
   if leading.is_negative() { return none }
 
-  State { label, expansion: sum, common_denominator }
+  CombinedState { label, expansion: sum, common_denominator }
 }
 
-pub fn State.format(self) -> Text { "{@label} = {@expansion.format()}" }
+pub fn CombinedState.format(self) -> Text { "{@label} = {@expansion.format()}" }
