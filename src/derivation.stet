@@ -5,14 +5,14 @@ import ./product_state { ProductState }
 import ./root { Root }
 import ./combined_state { CombinedState }
 
-pub fn introduction(label: CombinedLabel) -> Text {
+pub fn introduce_ladder(label: CombinedLabel) -> Text {
   """
     Deriving {label} for {label.spins}, in terms of |m1,m2⟩.
     J± = J1± + J2±, and each acts by J± |j,m⟩ = √(j(j+1) - m(m±1)) |j,m±1⟩.
     """
 }
 
-pub fn format_step(number: Int, step: Step) -> Text {
+pub fn format_ladder_step(number: Int, step: Step) -> Text {
   (goal, lines) = match step.working {
     :top(top) => ("find the top of the ladder", top_lines(top, step.state))
     :lowering(lowering) =>

@@ -24,7 +24,7 @@ pub fn review(solution: Solution, written: Str) -> Feedback {
   claim (result.outcome is :unreadable) == answer.parse failed _
   claim result.outcome is :unreadable or answer.parse returned _
   claim before answer.parse(text, basis) {
-    text == written and (basis is :combined) == (solution is :product(_))
+    text == written and (basis is :combined) == (solution is :product_to_combined(_))
   }
 
   claim every answer.parse(_, _) returned given {
@@ -57,7 +57,7 @@ fn explain(solution: Solution, given: Expansion, mistakes: Mistakes) -> List<Tex
   }
 
   if mistakes.signs is some(signs) { lines.push(explain_signs(signs)) }
-  if solution is :product(product) and is_right_if_exchanged(product, given) {
+  if solution is :product_to_combined(product) and is_right_if_exchanged(product, given) {
     lines.push("These signs would be right with the spins in the other order.")
   }
 
@@ -73,14 +73,14 @@ fn is_right_if_exchanged(product: ProductState, given: Expansion) -> Bool {
 
 fn why_forbidden(solution: Solution, ket: Ket) -> Text {
   broken_rule = match solution {
-    :state(state) => explain_exclusion(state.label, ket)
-    :product(product) => explain_product_exclusion(product.label, ket)
+    :combined_to_product(state) => explain_combined_exclusion(state.label, ket)
+    :product_to_combined(state) => explain_product_exclusion(state.label, ket)
   }
 
   broken_rule else "its coefficient cancels to zero in this state"
 }
 
-fn explain_exclusion(label: CombinedLabel, ket: Ket) -> Text? {
+fn explain_combined_exclusion(label: CombinedLabel, ket: Ket) -> Text? {
   match try label.exclusion(ket) {
     :no_such_first => "a spin of {label.spins.first} has no m1 = {ket.first}"
     :no_such_second => "a spin of {label.spins.second} has no m2 = {ket.second}"

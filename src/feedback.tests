@@ -2,10 +2,10 @@ import ./plain { fraction_text, root_text }
 import ./question { Question }
 import ./samples
 
-fn solved(numbers: Str) -> Solution { Question.state(samples.label(numbers)).solve() }
+fn solved(numbers: Str) -> Solution { Question.combined_to_product(samples.label(numbers)).solve() }
 
 fn solved_product(numbers: Str) -> Solution {
-  Question.product(samples.product_label(numbers)).solve()
+  Question.product_to_combined(samples.product_label(numbers)).solve()
 }
 
 // The right answer is (|1,-1> - |-1,1>) / √2.
@@ -211,7 +211,7 @@ test "of all the ways to reverse signs, just those of the exchanged spins are to
   set_time_limit(120s)
   (j1, j2) = (each(0..5), each(0..5))
   for label in samples.all_product_labels(j1, j2) {
-    solution = Question.product(label).solve()
+    solution = Question.product_to_combined(label).solve()
     exchanged = solved_product("{j2}/2 {j1}/2 {label.second} {label.first}")
     all_reversed = (1 << solution.expansion().terms.size) - 1
     for pattern in 0..=all_reversed {

@@ -46,24 +46,24 @@ fn print_states(spins: Spins) {
 }
 
 fn print_derivation(label: CombinedLabel) {
-  Console.print("{derivation.introduction(label)}\n")
+  Console.print("{derivation.introduce_ladder(label)}\n")
   var step_number = 0
   state = ladder.derive(label, step => {
     step_number += 1
-    Console.print("{derivation.format_step(step_number, step)}\n")
+    Console.print("{derivation.format_ladder_step(step_number, step)}\n")
   })
 
-  Console.print(measurement.format(state))
+  Console.print(measurement.format_combined(state))
 }
 
 fn print_measurement(label: CombinedLabel) {
   state = ladder.state_of(label)
-  Console.print("{state.format()}\n\n{measurement.format(state)}")
+  Console.print("{state.format()}\n\n{measurement.format_combined(state)}")
 }
 
 fn print_product(label: ProductLabel) {
   product = ProductState(label)
-  Console.print("{derivation.format_product(product)}\n\n{measurement.format_total_spin(product)}")
+  Console.print("{derivation.format_product(product)}\n\n{measurement.format_product(product)}")
 }
 
 fn check_answer(question: Question, written: Str) -> u8 {
@@ -187,9 +187,9 @@ fn run(command: Command) -> u8 {
     :measure(j1, j2, j, m) => print_measurement(CombinedLabel(Spins(j1, j2), j, m))
     :product(j1, j2, m1, m2) => print_product(ProductLabel(Spins(j1, j2), m1, m2))
     :check(j1, j2, j, m, written) =>
-      return check_answer(:state(CombinedLabel(Spins(j1, j2), j, m)), written.text())
+      return check_answer(:combined_to_product(CombinedLabel(Spins(j1, j2), j, m)), written.text())
     :check_product(j1, j2, m1, m2, written) =>
-      return check_answer(:product(ProductLabel(Spins(j1, j2), m1, m2)), written.text())
+      return check_answer(:product_to_combined(ProductLabel(Spins(j1, j2), m1, m2)), written.text())
     :grade(file) => return grade_problems(read_sheet(file.path()))
   }
 

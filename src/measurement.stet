@@ -8,13 +8,13 @@ import ./product_state { ProductState }
 import ./rational { MathBig, Rational }
 import ./combined_state { CombinedState }
 
-pub fn format(state: CombinedState) -> Text {
+pub fn format_combined(state: CombinedState) -> Text {
   "Measuring the z component of each spin gives:\n"
     + format_outcomes(state.expansion, ["m1", "m2"], ket => ["{ket.first}", "{ket.second}"])
 }
 
-pub fn format_total_spin(product: ProductState) -> Text {
-  "Measuring the total spin gives:\n" + format_outcomes(product.expansion, ["J", "J(J+1)"], ket => [
+pub fn format_product(state: ProductState) -> Text {
+  "Measuring the total spin gives:\n" + format_outcomes(state.expansion, ["J", "J(J+1)"], ket => [
     "{ket.first}",
     "{eigenvalue(ket.first)}",
   ])

@@ -6,13 +6,13 @@ import ./product_state { ProductState }
 import ./combined_state { CombinedState }
 
 // A combined state is to be expanded in product states, or a product state in combined ones.
-pub type Question = state(CombinedLabel) | product(ProductLabel)
-pub type Solution = state(CombinedState) | product(ProductState)
+pub type Question = combined_to_product(CombinedLabel) | product_to_combined(ProductLabel)
+pub type Solution = combined_to_product(CombinedState) | product_to_combined(ProductState)
 
 pub fn Question.spins(self) -> Spins {
   match self {
-    :state(label) => label.spins
-    :product(label) => label.spins
+    :combined_to_product(label) => label.spins
+    :product_to_combined(label) => label.spins
   }
 }
 
@@ -20,36 +20,36 @@ pub fn Question.solve(self) -> Solution {
   claim result.question() == self
 
   match self {
-    :state(label) => :state(ladder.state_of(label))
-    :product(label) => :product(ProductState(label))
+    :combined_to_product(label) => :combined_to_product(ladder.state_of(label))
+    :product_to_combined(label) => :product_to_combined(ProductState(label))
   }
 }
 
 pub spec fn Solution.question(self) -> Question {
   match self {
-    :state(state) => :state(state.label)
-    :product(product) => :product(product.label)
+    :combined_to_product(state) => :combined_to_product(state.label)
+    :product_to_combined(state) => :product_to_combined(state.label)
   }
 }
 
 pub fn Solution.expansion(self) -> read Expansion {
   match self {
-    :state(state) => state.expansion
-    :product(product) => product.expansion
+    :combined_to_product(state) => state.expansion
+    :product_to_combined(state) => state.expansion
   }
 }
 
 // The basis of the kets in the expansion, and so in a student's answer.
 pub fn Solution.basis(self) -> Basis {
   match self {
-    :state(_) => :product
-    :product(_) => :combined
+    :combined_to_product(_) => :product
+    :product_to_combined(_) => :combined
   }
 }
 
 pub fn Solution.format(self) -> Text {
   match self {
-    :state(state) => state.format()
-    :product(product) => product.format()
+    :combined_to_product(state) => state.format()
+    :product_to_combined(state) => state.format()
   }
 }

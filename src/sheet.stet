@@ -62,13 +62,13 @@ fn Reader.read_line(edit self, line: [u8]) {
       (total, projection) = parse_pair(words[1..], "state J M")
       spins = @spins else fail Malformed { reason: "a state needs a `spins` line above it" }
       @finish_problem()
-      @current = Problem { question: :state(CombinedLabel(spins, total, projection)) }
+      @current = Problem { question: :combined_to_product(CombinedLabel(spins, total, projection)) }
     }
     ["product", ..] => {
       (first, second) = parse_pair(words[1..], "product M1 M2")
       spins = @spins else fail Malformed { reason: "a product needs a `spins` line above it" }
       @finish_problem()
-      @current = Problem { question: :product(ProductLabel(spins, first, second)) }
+      @current = Problem { question: :product_to_combined(ProductLabel(spins, first, second)) }
     }
     else => @read_submission(line)
   }

@@ -13,7 +13,7 @@ pub const order_advice =
 
 fn combined_problem(numbers: Str, answers: [(Str, Str)]) -> Problem {
   submissions = answers.map(((student, answer)) => Submission { student, answer })
-  Problem { question: :state(samples.label(numbers)), submissions }
+  Problem { question: :combined_to_product(samples.label(numbers)), submissions }
 }
 
 test "each answer belongs to the spins and the state above it" {
@@ -89,13 +89,13 @@ fn any_sheet(edit rng: Rng) -> (List<Text>, List<Problem>) {
   var lines = List<Text>(), problems = List<Problem>()
   for _ in 0..=rng.below(4) {
     (first, second) = (rng.below(4), rng.below(4))
-    questions = samples.all_labels(first, second).map(label => Question.state(label))
-      + samples.all_product_labels(first, second).map(label => Question.product(label))
+    questions = samples.all_labels(first, second).map(label => Question.combined_to_product(label))
+      + samples.all_product_labels(first, second).map(label => Question.product_to_combined(label))
     question = questions[rng.below(questions.size)]
     lines.push(any_heading(edit rng, "spins", Half { twice: first }, Half { twice: second }))
     lines.push(match question {
-      :state(label) => any_heading(edit rng, "state", label.total, label.projection)
-      :product(label) => any_heading(edit rng, "product", label.first, label.second)
+      :combined_to_product(label) => any_heading(edit rng, "state", label.total, label.projection)
+      :product_to_combined(label) => any_heading(edit rng, "product", label.first, label.second)
     })
 
     var submissions = List<Submission>()
