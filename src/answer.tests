@@ -1,6 +1,6 @@
 import random
 import ./pasting
-import ./samples { signed_root, sum_of }
+import ./samples { signed_root, product_sum }
 import ./written { Surd }
 
 test "the usual ways to write the singlet all mean the same" {
@@ -14,20 +14,20 @@ test "the usual ways to write the singlet all mean the same" {
     "√(1/8) (|1/2,-1/2> - 2|-1/2,1/2> + |1/2,-1/2>)",
     "-(|-1/2,1/2> - |1/2,-1/2>) / 2 / √(1/2)",
   )
-  expect parse(text, :product) == sum_of([("1/2 -1/2", 1, 2), ("-1/2 1/2", -1, 2)])
+  expect parse(text, :product) == product_sum([("1/2 -1/2", 1, 2), ("-1/2 1/2", -1, 2)])
 }
 
 test "an answer may be pasted with a typeset page's spaces" {
   expect parse("(|1,\u{2009}0⟩\u{a0}−\u{a0}|0,\u{2009}1⟩) / √2\u{200b}", :product)
-    == sum_of([("1 0", 1, 2), ("0 1", -1, 2)])
+    == product_sum([("1 0", 1, 2), ("0 1", -1, 2)])
 }
 
 test "a root covers only the next factor" {
-  expect parse("√2/3 |0,0>", :product) == sum_of([("0 0", 2, 9)])
+  expect parse("√2/3 |0,0>", :product) == product_sum([("0 0", 2, 9)])
 }
 
 test "a decimal is exact" {
-  expect parse("0.707|0,0>", :product) == sum_of([("0 0", 499_849, 1_000_000)])
+  expect parse("0.707|0,0>", :product) == product_sum([("0 0", 499_849, 1_000_000)])
 }
 
 // Returns the sum that the answer is read as, or else its mistake's column and message.
@@ -76,7 +76,7 @@ fn misreading(text: Str, meaning: List<Surd>?) -> Text? {
   }
 
   values = meaning else return "{text} should be refused"
-  kets = written.kets.map(names => samples.ket(names[0]))
+  kets = written.kets.map(names => samples.product_ket(names[0]))
   is_right = found.terms.all((ket, _) => kets.has(ket))
     and [0, 1, 2].all(at => is_equal(found.coefficient(kets[at]), values[at]))
   if is_right { none } else { "{text} is read as {found.format()}" }
@@ -183,7 +183,7 @@ test "a root before a slash is ambiguous just if it's of a bare 1, and a digit f
       if under == "1" and divisor[0].is_digit() {
         expect reading(text, :product) == "7: {root_of_one}"
       } else {
-        expect parse(text, :product) == sum_of([("0 0", square, times)])
+        expect parse(text, :product) == product_sum([("0 0", square, times)])
       }
     }
   }
@@ -196,7 +196,7 @@ test "√1/b is reported at its own root, wherever that is" {
 
 test "a root of 1 is read if no digit is its divisor" {
   expect parse(each("√1|0,0>", "√1/.5|0,0>/2", "(√1)/2*2|0,0>"), :product)
-    == sum_of([("0 0", 1, 1)])
+    == product_sum([("0 0", 1, 1)])
 }
 
 test "what's printed reads back" (terms: List<(Ket, Int, u16)>, basis: Basis) {

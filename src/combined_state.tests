@@ -1,8 +1,8 @@
 import ./ladder
-import ./samples { sum_of }
+import ./samples { product_sum }
 
 fn is_state(terms: [(Str, Int, Int)]) -> Bool {
-  CombinedState.checked(samples.label("1 1 2 0"), sum_of(terms)) is not none
+  CombinedState.checked(samples.combined_label("1 1 2 0"), product_sum(terms)) is not none
 }
 
 test "the squares have to add to exactly one" {
@@ -19,7 +19,7 @@ test "the squares have to add to exactly one" {
 test "every ket has to be allowed" { expect not is_state([(each("1 1", "2 -2"), 1, 1)]) }
 
 test "no sign may be reversed, and nor may all of them" {
-  for label in samples.all_labels(each(0..5), each(0..5)) {
+  for label in samples.all_combined_labels(each(0..5), each(0..5)) {
     right = ladder.state_of(label).expansion
     for pattern in 0..(1 << right.terms.size) {
       sum = samples.with_signs_reversed(right, pattern)
@@ -29,7 +29,7 @@ test "no sign may be reversed, and nor may all of them" {
 }
 
 test "the weights of another J are refused" {
-  labels = samples.all_labels(each(0..6), each(0..6))
+  labels = samples.all_combined_labels(each(0..6), each(0..6))
   for source in labels {
     sum = ladder.state_of(source).expansion
     for label in labels {
@@ -39,9 +39,9 @@ test "the weights of another J are refused" {
 }
 
 test "a sign is checked even for the largest spins" {
-  label = samples.label("500000000 500000000 {each(1_000_000_000, 999_999_999)} 999999999")
+  label = samples.combined_label("500000000 500000000 {each(1_000_000_000, 999_999_999)} 999999999")
   sign = each(1, -1)
-  sum = sum_of([("500000000 499999999", 1, 2), ("499999999 500000000", sign, 2)])
+  sum = product_sum([("500000000 499999999", 1, 2), ("499999999 500000000", sign, 2)])
   is_symmetric = label.total == label.spins.highest_total()
   expect (CombinedState.checked(label, sum) is not none) == (is_symmetric == (sign == 1))
 }

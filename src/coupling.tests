@@ -1,21 +1,22 @@
 import ./plain { halved }
 import ./samples
 
-fn refusal(numbers: Str) -> Text {
-  _ = samples.label(numbers) catch e { return e.reason() }
+fn combined_refusal(numbers: Str) -> Text {
+  _ = samples.combined_label(numbers) catch e { return e.reason() }
   "allowed"
 }
 
 test "each impossible combination has its own reason" {
-  expect refusal(each("-1 1 1 0", "1 -1 1 0"))
+  expect combined_refusal(each("-1 1 1 0", "1 -1 1 0"))
     == "a spin of -1 is impossible: a spin can't be negative"
-  expect refusal("1 1/2 5/2 1/2") == "J = 5/2 is impossible: it can't exceed j1 + j2 = 3/2"
-  expect refusal("1/2 2 1/2 1/2") == "J = 1/2 is impossible: it can't be less than |j1 - j2| = 3/2"
-  expect refusal("1 1 -1 0") == "J = -1 is impossible: it can't be less than |j1 - j2| = 0"
-  expect refusal("1 1/2 1 0")
+  expect combined_refusal("1 1/2 5/2 1/2") == "J = 5/2 is impossible: it can't exceed j1 + j2 = 3/2"
+  expect combined_refusal("1/2 2 1/2 1/2")
+    == "J = 1/2 is impossible: it can't be less than |j1 - j2| = 3/2"
+  expect combined_refusal("1 1 -1 0") == "J = -1 is impossible: it can't be less than |j1 - j2| = 0"
+  expect combined_refusal("1 1/2 1 0")
     == "J = 1 is impossible: it must differ from j1 + j2 = 3/2 by a whole number"
-  expect refusal("1 1 1 -2") == "M = -2 is impossible: |M| can't exceed J = 1"
-  expect refusal("1 1 1 -1/2")
+  expect combined_refusal("1 1 1 -2") == "M = -2 is impossible: |M| can't exceed J = 1"
+  expect combined_refusal("1 1 1 -1/2")
     == "M = -1/2 is impossible: it must differ from J = 1 by a whole number"
 }
 
@@ -40,7 +41,7 @@ test "the sentence that refuses a small combination is true, numbers and all" {
   (j1, j2) = (each(-2..=4), each(-2..=4))
   for j in -2..=10 {
     for m in -11..=11 {
-      said = refusal("{j1}/2 {j2}/2 {j}/2 {m}/2")
+      said = combined_refusal("{j1}/2 {j2}/2 {j}/2 {m}/2")
       reasons = true_reasons(j1, j2, j, m)
       expect if reasons.is_empty() { said == "allowed" } else { reasons.has(said) }
     }
@@ -48,8 +49,8 @@ test "the sentence that refuses a small combination is true, numbers and all" {
 }
 
 test "the smallest and the largest spins are allowed" {
-  expect refusal(each("0 0 0 0", "1000000000 0 1000000000 -1000000000")) == "allowed"
-  expect refusal("1000000000 1/2 0 0")
+  expect combined_refusal(each("0 0 0 0", "1000000000 0 1000000000 -1000000000")) == "allowed"
+  expect combined_refusal("1000000000 1/2 0 0")
     == "spins that add to more than 1,000,000,000 aren't supported"
 }
 
@@ -70,11 +71,11 @@ test "there are as many combined states as product states" {
 }
 
 test "a ket is excluded by the rule that it breaks" {
-  label = samples.label("1 1/2 3/2 1/2")
-  expect label.exclusion(samples.ket(each("1 -1/2", "0 1/2"))) is none
-  expect label.exclusion(samples.ket(each("2 -3/2", "1/2 0"))) == :no_such_first
-  expect label.exclusion(samples.ket(each("-1 3/2", "1 0"))) == :no_such_second
-  expect label.exclusion(samples.ket("1 1/2")) == :wrong_sum
+  label = samples.combined_label("1 1/2 3/2 1/2")
+  expect label.exclusion(samples.product_ket(each("1 -1/2", "0 1/2"))) is none
+  expect label.exclusion(samples.product_ket(each("2 -3/2", "1/2 0"))) == :no_such_first
+  expect label.exclusion(samples.product_ket(each("-1 3/2", "1 0"))) == :no_such_second
+  expect label.exclusion(samples.product_ket("1 1/2")) == :wrong_sum
 }
 
 fn product_refusal(numbers: Str) -> Text {

@@ -2,14 +2,16 @@ import ./plain { fraction_text, root_text }
 import ./question { Question }
 import ./samples
 
-fn solved(numbers: Str) -> Solution { Question.combined_to_product(samples.label(numbers)).solve() }
+fn solved_combined(numbers: Str) -> Solution {
+  Question.combined_to_product(samples.combined_label(numbers)).solve()
+}
 
 fn solved_product(numbers: Str) -> Solution {
   Question.product_to_combined(samples.product_label(numbers)).solve()
 }
 
 // The right answer is (|1,-1> - |-1,1>) / √2.
-fn reviewed(written: Str) -> Feedback { review(solved("2 1 2 0"), written) }
+fn reviewed(written: Str) -> Feedback { review(solved_combined("2 1 2 0"), written) }
 
 fn rejection(details: Str) -> Feedback {
   Feedback { outcome: :rejected, text: "rejected\n{details}".replace("\n", "\n  ") }
@@ -61,8 +63,8 @@ test "rounding doesn't hide wrong relative signs" {
 }
 
 test "an answer that lacks a term isn't close, even if the term is under 0.005" {
-  solution = solved("5 5 10 0")
-  smallest = samples.ket("5 -5")
+  solution = solved_combined("5 5 10 0")
+  smallest = samples.product_ket("5 -5")
   expect solution.expansion().coefficient(smallest) == samples.signed_root(1, 184_756)
 
   rest = "{solution.expansion().format()} - {smallest}/√184756"
@@ -145,7 +147,7 @@ fn mistake_lines(numerators: [Int], divisor: Int) -> List<Text> {
 }
 
 test "every small answer is told just the mistakes that it made" {
-  state = solved("1 1 2 0")
+  state = solved_combined("1 1 2 0")
   (first, middle) = (each(-2..=2), each(-4, -2, -1, 0, 1, 2, 4))
   for last in -2..=2 {
     for extra in 0..=1 {
@@ -173,7 +175,7 @@ test "every small answer is told just the mistakes that it made" {
 
 // The right sizes are 0.40824… and 0.81649….
 test "every answer in thousandths near the limits is told just the mistakes that it made" {
-  state = solved("1 1 2 0")
+  state = solved_combined("1 1 2 0")
   (first, middle) = (each(0, 403, 404, -408, 413, 414), each(811, 812, -816, 821, 822))
   for last in [-414, -413, 0, 403, 408] {
     for extra in 0..=1 {

@@ -3,7 +3,7 @@ import ./answer
 import ./ladder
 import ./samples { signed_root }
 
-fn kets(names: [Str]) -> List<Ket> { names.map(name => samples.ket(name)) }
+fn kets(names: [Str]) -> List<Ket> { names.map(name => samples.product_ket(name)) }
 
 fn rejection(
   take forbidden: List<Ket> = [],
@@ -16,11 +16,11 @@ fn rejection(
 
 // The right answer is (|1,-1> + 2|0,0> + |-1,1>) / √6.
 fn graded(text: Str) -> Verdict {
-  grade(ladder.state_of(samples.label("1 1 2 0")).expansion, answer.parse(text, :product))
+  grade(ladder.state_of(samples.combined_label("1 1 2 0")).expansion, answer.parse(text, :product))
 }
 
 test "of all the ways to reverse signs, only none and all are accepted" {
-  for label in samples.all_labels(each(0..5), each(0..5)) {
+  for label in samples.all_combined_labels(each(0..5), each(0..5)) {
     right = ladder.state_of(label).expansion
     all_kets = right.terms.keys()
     for pattern in 0..(1 << all_kets.size) {
@@ -66,13 +66,13 @@ test "a grade doesn't depend on fractions being in lowest terms" {
     "(|1,-1> + 2|0,0>) / √5",
     "0.41|1,-1> + 0.82|0,0> + |-1,1>/√6",
   )
-  state = ladder.state_of(samples.label("1 1 2 0"))
+  state = ladder.state_of(samples.combined_label("1 1 2 0"))
   expect grade(state.expansion, unreduced(answer.parse(text, :product))) == graded(text)
 }
 
 test "a multiple of the state is only scaled wrongly" (numerator: i16, denominator: u16) {
   (numbers, largest_square) = each(("1 1/2 3/2 3/2", 1.0), ("2 1 1 0", 0.4))
-  state = ladder.state_of(samples.label(numbers))
+  state = ladder.state_of(samples.combined_label(numbers))
   factor = signed_root(numerator, denominator + 1)
   if factor.is_zero() or factor.abs() == Root.one() { return }
 

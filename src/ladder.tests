@@ -1,7 +1,7 @@
 import ./plain { expect_racah }
 import ./samples
 
-fn derived(numbers: Str) -> Text { state_of(samples.label(numbers)).expansion.format() }
+fn derived(numbers: Str) -> Text { state_of(samples.combined_label(numbers)).expansion.format() }
 
 test "states match the standard tables" {
   expect derived("0 0 0 0") == "|0,0⟩"
@@ -20,7 +20,7 @@ test "the largest spins don't overflow" {
 test "each step is one lower than the last" {
   var projections = List<Text>()
   _ = derive(
-    samples.label("2 1/2 5/2 -1/2"),
+    samples.combined_label("2 1/2 5/2 -1/2"),
     step => projections.push("{step.state.label.projection}"),
   )
   expect projections == ["5/2", "3/2", "1/2", "-1/2"]
@@ -39,10 +39,14 @@ fn expect_true_coefficients(label: CombinedLabel) {
 
 test "every state of spins up to 4 matches Racah's formula" {
   set_time_limit(120s)
-  for label in samples.all_labels(each(0..9), each(0..9)) { expect_true_coefficients(label) }
+  for label in samples.all_combined_labels(each(0..9), each(0..9)) {
+    expect_true_coefficients(label)
+  }
 }
 
 test "states whose fractions don't fit an Int match Racah's formula" {
   set_time_limit(120s)
-  expect_true_coefficients(samples.label(each("40 61/2 71/2 -3/2", "50 50 100 0", "35 35 37 0")))
+  expect_true_coefficients(
+    samples.combined_label(each("40 61/2 71/2 -3/2", "50 50 100 0", "35 35 37 0"))
+  )
 }

@@ -11,7 +11,7 @@ test "the signs depend on the order of the spins" {
 test "a product state whose fractions don't fit an Int matches Racah's formula" {
   set_time_limit(120s)
   terms = ProductState(samples.product_label("60 81/2 50 71/2")).expansion.terms
-  labels = samples.all_labels(120, 81).filter(label => label.projection.twice == 171)
+  labels = samples.all_combined_labels(120, 81).filter(label => label.projection.twice == 171)
   expect terms.keys() == labels.reversed().map(label => label.ket())
   for label in labels { expect_racah(terms[label.ket()], label, 100, 71) }
 }

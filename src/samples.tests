@@ -11,13 +11,13 @@ pub fn pick(edit rng: Rng, choices: [Str]) -> Text { choices[rng.below(choices.s
 pub fn number(text: Str) -> Half { half.parse(text) else panic("a sample isn't a half") }
 
 // Takes "m1 m2".
-pub fn ket(text: Str) -> Ket {
+pub fn product_ket(text: Str) -> Ket {
   numbers = text.words().map(word => number(word))
   Ket { first: numbers[0], second: numbers[1], basis: :product }
 }
 
 // Takes "j1 j2 J M".
-pub fn label(text: Str) -> CombinedLabel {
+pub fn combined_label(text: Str) -> CombinedLabel {
   numbers = text.words().map(word => number(word))
   CombinedLabel(Spins(numbers[0], numbers[1]), numbers[2], numbers[3])
 }
@@ -37,11 +37,12 @@ pub fn signed_root(numerator: Int, denominator: Int = 1) -> Root {
   Root { signed_square: fraction(numerator, denominator) }
 }
 
-// Takes each term's ket, and the numerator and denominator of its signed root.
-pub fn sum_of(terms: [(Str, Int, Int)]) -> Expansion {
+// Returns a sum of product kets. Each term has its "m1 m2", and the numerator and denominator of
+// its signed root.
+pub fn product_sum(terms: [(Str, Int, Int)]) -> Expansion {
   var sum = Expansion()
   for (name, numerator, denominator) in terms {
-    sum.add(ket(name), signed_root(numerator, denominator))
+    sum.add(product_ket(name), signed_root(numerator, denominator))
   }
 
   sum
@@ -58,7 +59,7 @@ pub fn with_signs_reversed(sum: Expansion, pattern: Int) -> Expansion {
 }
 
 // Returns every combined state of two spins, which are given doubled.
-pub fn all_labels(first: Int, second: Int) -> List<CombinedLabel> {
+pub fn all_combined_labels(first: Int, second: Int) -> List<CombinedLabel> {
   spins = Spins(Half { twice: first }, Half { twice: second })
   var labels = List<CombinedLabel>()
   for total in (first - second).abs()..=first + second by 2 {

@@ -13,7 +13,7 @@ pub const order_advice =
 
 fn combined_problem(numbers: Str, answers: [(Str, Str)]) -> Problem {
   submissions = answers.map(((student, answer)) => Submission { student, answer })
-  Problem { question: :combined_to_product(samples.label(numbers)), submissions }
+  Problem { question: :combined_to_product(samples.combined_label(numbers)), submissions }
 }
 
 test "each answer belongs to the spins and the state above it" {
@@ -89,7 +89,8 @@ fn any_sheet(edit rng: Rng) -> (List<Text>, List<Problem>) {
   var lines = List<Text>(), problems = List<Problem>()
   for _ in 0..=rng.below(4) {
     (first, second) = (rng.below(4), rng.below(4))
-    questions = samples.all_labels(first, second).map(label => Question.combined_to_product(label))
+    questions = samples.all_combined_labels(first, second)
+        .map(label => Question.combined_to_product(label))
       + samples.all_product_labels(first, second).map(label => Question.product_to_combined(label))
     question = questions[rng.below(questions.size)]
     lines.push(any_heading(edit rng, "spins", Half { twice: first }, Half { twice: second }))

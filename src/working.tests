@@ -156,7 +156,7 @@ fn measurement_lines(label: CombinedLabel) -> List<Text> {
 }
 
 // Returns the lines that aren't blank, with no indentation or padding.
-pub fn expected_lines(label: CombinedLabel) -> List<Text> {
+pub fn expected_derive_lines(label: CombinedLabel) -> List<Text> {
   spins = "j1 = {halved(label.spins.first.twice)} and j2 = {halved(label.spins.second.twice)}"
   var lines: List<Text> = [
     "Deriving {name(label)} for {spins}, in terms of |m1,m2⟩.",
@@ -178,7 +178,9 @@ pub fn expected_lines(label: CombinedLabel) -> List<Text> {
 pub fn expected_product_lines(product: ProductLabel) -> List<Text> {
   (j1, j2) = (product.spins.first.twice, product.spins.second.twice)
   (m1, m2) = (product.first.twice, product.second.twice)
-  labels = samples.all_labels(j1, j2).reversed().filter(label => label.projection.twice == m1 + m2)
+  labels = samples.all_combined_labels(j1, j2)
+    .reversed()
+    .filter(label => label.projection.twice == m1 + m2)
 
   var sum = "", rows = List<Text>()
   for label in labels {

@@ -41,7 +41,7 @@ fn Surd.plus(self, other: Surd) -> Surd? {
   Surd { ..self, numerator, denominator: @denominator.mul(other.denominator) }
 }
 
-// Each row has the ways to write one ket. The first is "m1 m2", for `samples.ket`.
+// Each row has the ways to write one ket. The first is "m1 m2", for `samples.product_ket`.
 pub const kets = [
   ["1 -1/2", "|1,-1/2>", "|+1, −0.5⟩"],
   ["-1/2 1", "|-1/2,1>", "| -0.50 , 2/2 >"],

@@ -39,7 +39,7 @@ test "states lists both ladders of two unequal spins" with scenarios {
 
 test "states lists every state once, from the highest J and M down" with scenarios {
   (j1, j2) = (each(0..6), each(0..6))
-  expected = samples.all_labels(j1, j2).reversed().map(label => working.state_line(label))
+  expected = samples.all_combined_labels(j1, j2).reversed().map(label => working.state_line(label))
   with_tool(() => {
     expect plain_lines(run_command("states {j1}/2 {j2}/2").stdout)[1..] == expected
   })
@@ -154,17 +154,17 @@ fn expect_true_working(label: CombinedLabel) {
   (j1, j2) = (label.spins.first, label.spins.second)
   result = run_command("derive {j1} {j2} {label.total} {label.projection}")
   expect result.exit_code == 0
-  expect plain_lines(result.stdout) == working.expected_lines(label)
+  expect plain_lines(result.stdout) == working.expected_derive_lines(label)
 }
 
 test "every line that derive prints is true, for every state of spins up to 5/2" with scenarios {
   set_time_limit(120s)
-  labels = samples.all_labels(each(0..6), each(0..6))
+  labels = samples.all_combined_labels(each(0..6), each(0..6))
   with_tool(() => for label in labels { expect_true_working(label) })
 }
 
 test "every line of a long derivation is true" with scenarios {
-  label = samples.label(each("6 9/2 9/2 -7/2", "5 5 0 0", "7/2 7 15/2 -15/2"))
+  label = samples.combined_label(each("6 9/2 9/2 -7/2", "5 5 0 0", "7/2 7 15/2 -15/2"))
   with_tool(() => expect_true_working(label))
 }
 
