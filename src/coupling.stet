@@ -49,10 +49,15 @@ pub type Refusal =
   | total_too_high(total: Half, highest: Half)
   | total_too_low(total: Half, lowest: Half)
   | total_out_of_step(total: Half, highest: Half)
-  | projection_too_large(projection: Half, total: Half)
-  | projection_out_of_step(projection: Half, total: Half)
-  | m_too_large(index: Int, m: Half, spin: Half)  // The index is 1 for m1, and 2 for m2.
-  | m_out_of_step(index: Int, m: Half, spin: Half)
+  | projection_too_large(role: Role, projection: Half, spin: Half)
+  | projection_out_of_step(role: Role, projection: Half, spin: Half)
+
+// Which of a problem's three spins a projection belongs to.
+pub table Role | spin_name: Str | projection_name: Str {
+  first        | "j1"           | "m1"
+  second       | "j2"           | "m2"
+  total        | "J"            | "M"
+}
 
 pub fn Refusal.reason(self) -> Text {
   match self {
@@ -64,14 +69,14 @@ pub fn Refusal.reason(self) -> Text {
       "J = {total} is impossible: it can't be less than |j1 - j2| = {lowest}"
     :total_out_of_step(total, highest) =>
       "J = {total} is impossible: it must differ from j1 + j2 = {highest} by a whole number"
-    :projection_too_large(projection, total) =>
-      "M = {projection} is impossible: |M| can't exceed J = {total}"
-    :projection_out_of_step(projection, total) =>
-      "M = {projection} is impossible: it must differ from J = {total} by a whole number"
-    :m_too_large(index, m, spin) =>
-      "m{index} = {m} is impossible: |m{index}| can't exceed j{index} = {spin}"
-    :m_out_of_step(index, m, spin) =>
-      "m{index} = {m} is impossible: it must differ from j{index} = {spin} by a whole number"
+    :projection_too_large(role, projection, spin) => {
+      (j, m) = (role.spin_name, role.projection_name)
+      "{m} = {projection} is impossible: |{m}| can't exceed {j} = {spin}"
+    }
+    :projection_out_of_step(role, projection, spin) => {
+      (j, m) = (role.spin_name, role.projection_name)
+      "{m} = {projection} is impossible: it must differ from {j} = {spin} by a whole number"
+    }
   }
 }
 
@@ -97,6 +102,29 @@ pub fn Spins.new(first: Half, second: Half) -> Spins {
 pub fn Spins.highest_total(self) -> Half { Half { twice: @first.twice + @second.twice } }
 pub fn Spins.lowest_total(self) -> Half { Half { twice: (@first.twice - @second.twice).abs() } }
 
+// Returns why the spins can't add to `total`, or none if they can.
+pub fn total_refusal(spins: Spins, total: Half) -> Refusal? {
+  claim (result is none) == can_add_to(spins, total)
+
+  (lowest, highest) = (spins.lowest_total(), spins.highest_total())
+  if total.twice > highest.twice { return :total_too_high(total, highest) }
+  if total.twice < lowest.twice { return :total_too_low(total, lowest) }
+  if total.is_whole() != highest.is_whole() { return :total_out_of_step(total, highest) }
+  none
+}
+
+// Returns why the spin can't have that projection, or none if it can.
+pub fn projection_refusal(role: Role, spin: Half, projection: Half) -> Refusal? {
+  claim (result is none) == is_projection_of(spin, projection)
+
+  if projection.twice.abs() > spin.twice { return :projection_too_large(role, projection, spin) }
+  if projection.is_whole() != spin.is_whole() {
+    return :projection_out_of_step(role, projection, spin)
+  }
+
+  none
+}
+
 pub fn CombinedLabel.new(spins: Spins, total: Half, projection: Half) -> CombinedLabel {
   claim succeeds == (can_add_to(spins, total) and is_projection_of(total, projection))
   claim if succeeds {
@@ -118,27 +146,25 @@ pub fn CombinedLabel.new(spins: Spins, total: Half, projection: Half) -> Combine
     quoted == total and limit.twice == sum and (sum - total.twice) % 2 != 0
   }
 
-  claim if fails Refusal.projection_too_large(quoted, limit) {
-    quoted == projection and limit == total and projection.twice.abs() > total.twice
+  claim if fails Refusal.projection_too_large(role, quoted, limit) {
+    role is :total
+      and quoted == projection
+      and limit == total
+      and projection.twice.abs() > total.twice
   }
 
-  claim if fails Refusal.projection_out_of_step(quoted, limit) {
-    quoted == projection and limit == total and (total.twice - projection.twice) % 2 != 0
+  claim if fails Refusal.projection_out_of_step(role, quoted, limit) {
+    role is :total
+      and quoted == projection
+      and limit == total
+      and (total.twice - projection.twice) % 2 != 0
   }
 
-  // The spins are known to be good, so they're never blamed, and nor is an m1 or an m2.
+  // The spins are known to be good, so they're never blamed.
   claim not fails Refusal.negative_spin(_) and not fails Refusal.too_large
-  claim not fails Refusal.m_too_large(_, _, _) and not fails Refusal.m_out_of_step(_, _, _)
 
-  (lowest, highest) = (spins.lowest_total(), spins.highest_total())
-  if total.twice > highest.twice { fail Refusal.total_too_high(total, highest) }
-  if total.twice < lowest.twice { fail Refusal.total_too_low(total, lowest) }
-  if total.is_whole() != highest.is_whole() { fail Refusal.total_out_of_step(total, highest) }
-  if projection.twice.abs() > total.twice { fail Refusal.projection_too_large(projection, total) }
-  if projection.is_whole() != total.is_whole() {
-    fail Refusal.projection_out_of_step(projection, total)
-  }
-
+  if total_refusal(spins, total) is some(refusal) { fail refusal }
+  if projection_refusal(:total, total, projection) is some(refusal) { fail refusal }
   CombinedLabel { spins, total, projection }
 }
 
@@ -163,29 +189,25 @@ pub fn ProductLabel.new(spins: Spins, first: Half, second: Half) -> ProductLabel
 
   // The first rule that's broken is blamed, and the numbers that are quoted are the right ones.
   spec culprit = if is_projection_of(spins.first, first) {
-    (2, second, spins.second)
+    (Role.second, second, spins.second)
   } else {
-    (1, first, spins.first)
+    (Role.first, first, spins.first)
   }
 
   claim if fails Refusal(refusal) {
     match refusal {
-      :m_too_large(index, m, spin) => (index, m, spin) == culprit and m.twice.abs() > spin.twice
-      :m_out_of_step(index, m, spin) => (index, m, spin) == culprit
+      :projection_too_large(role, m, spin) =>
+        (role, m, spin) == culprit and m.twice.abs() > spin.twice
+      :projection_out_of_step(role, m, spin) => (role, m, spin) == culprit
         and m.twice.abs() <= spin.twice
         and (spin.twice - m.twice) % 2 != 0
       else => false
     }
   }
 
-  check_projection(1, first, spins.first)
-  check_projection(2, second, spins.second)
+  if projection_refusal(:first, spins.first, first) is some(refusal) { fail refusal }
+  if projection_refusal(:second, spins.second, second) is some(refusal) { fail refusal }
   ProductLabel { spins, first, second }
-}
-
-fn check_projection(index: Int, m: Half, spin: Half) {
-  if m.twice.abs() > spin.twice { fail Refusal.m_too_large(index, m, spin) }
-  if m.is_whole() != spin.is_whole() { fail Refusal.m_out_of_step(index, m, spin) }
 }
 
 pub fn ProductLabel.ket(self) -> Ket { Ket { first: @first, second: @second, basis: :product } }
@@ -241,8 +263,8 @@ pub fn CombinedLabel.exclusion(self, ket: Ket) -> CombinedExclusion? {
   claim if result == :no_such_second { not is_projection_of(@spins.second, ket.second) }
   claim if result == :wrong_sum { ket.first.twice + ket.second.twice != @projection.twice }
 
-  if not has_projection(@spins.first, ket.first) { return :no_such_first }
-  if not has_projection(@spins.second, ket.second) { return :no_such_second }
+  if projection_refusal(:first, @spins.first, ket.first) is not none { return :no_such_first }
+  if projection_refusal(:second, @spins.second, ket.second) is not none { return :no_such_second }
   if ket.first.twice + ket.second.twice != @projection.twice { return :wrong_sum }
   none
 }
@@ -260,19 +282,10 @@ pub fn ProductLabel.exclusion(self, ket: Ket) -> ProductExclusion? {
   claim (result == :no_such_projection) == (couples and not is_state)
   claim (result == :wrong_sum) == (is_state and ket.second.twice != @first.twice + @second.twice)
 
-  if not has_total(@spins, ket.first) { return :no_such_total }
-  if not has_projection(ket.first, ket.second) { return :no_such_projection }
+  if total_refusal(@spins, ket.first) is not none { return :no_such_total }
+  if projection_refusal(:total, ket.first, ket.second) is not none { return :no_such_projection }
   if ket.second != @projection() { return :wrong_sum }
   none
-}
-
-fn has_total(spins: Spins, total: Half) -> Bool {
-  (lowest, highest) = (spins.lowest_total(), spins.highest_total())
-  lowest.twice <= total.twice <= highest.twice and total.is_whole() == highest.is_whole()
-}
-
-fn has_projection(spin: Half, projection: Half) -> Bool {
-  projection.twice.abs() <= spin.twice and projection.is_whole() == spin.is_whole()
 }
 
 pub Spins is Shown {
