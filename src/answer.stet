@@ -5,9 +5,9 @@
 //   factor  = number | √ factor | ket | ( sum )
 import big { Integer }
 import scan { Scanner }
-import ./coupling { Basis, Ket }
 import ./expansion { Expansion }
 import ./half { Half }
+import ./ket { Basis, Ket }
 import ./pasted
 import ./rational { MathBig, Rational }
 import ./root { Root }

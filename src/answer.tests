@@ -1,6 +1,6 @@
 import random
 import ./pasting
-import ./samples { signed_root, product_sum }
+import ./samples { product_sum, signed_root }
 import ./written { Surd }
 
 test "the usual ways to write the singlet all mean the same" {

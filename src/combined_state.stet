@@ -1,9 +1,11 @@
 // A combined state, written in terms of its parts. Nothing can be proved about the Go that works
 // out the coefficients, so they're checked here, and the claims say that nothing skips the check.
 import big { Nat }
-import ./coupling { Ket, CombinedLabel }
+import ./exclusion
 import ./expansion { Expansion }
 import ./half { Half }
+import ./ket { Ket }
+import ./label { CombinedLabel }
 import ./rational { MathBig }
 import ./total_spin
 
@@ -47,7 +49,7 @@ fn highest_ket(label: CombinedLabel) -> Ket {
 pub fn CombinedState.checked(label: CombinedLabel, take sum: Expansion) -> CombinedState? {
   claim if result is some(state) { state.label == label and identical(state.expansion, old sum) }
 
-  if sum.terms.any((ket, _) => label.exclusion(ket) is not none) { return none }
+  if sum.terms.any((ket, _) => exclusion.from_combined(label, ket) is not none) { return none }
 
   probabilities = sum.squares()
   common_denominator = MathBig.common_denominator(probabilities)

@@ -1,9 +1,9 @@
 // Writes out a worked solution: the ladder's steps, or how a product state is read off.
-import ./coupling { CombinedLabel }
+import ./combined_state { CombinedState }
+import ./label { CombinedLabel }
 import ./ladder { Lowering, Step, Top }
 import ./product_state { ProductState }
 import ./root { Root }
-import ./combined_state { CombinedState }
 
 pub fn introduce_ladder(label: CombinedLabel) -> Text {
   """

@@ -1,5 +1,5 @@
 // Sums of kets, such as √(1/3)|1,-1/2⟩ + √(2/3)|0,1/2⟩.
-import ./coupling { Ket }
+import ./ket { Ket }
 import ./rational { MathBig, Rational }
 import ./root { Root }
 

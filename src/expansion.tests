@@ -1,4 +1,4 @@
-import ./samples { fraction, signed_root, product_sum }
+import ./samples { fraction, product_sum, signed_root }
 
 test "a sum is written with its signs between the terms" {
   expect product_sum([("1 0", -1, 1), ("0 1", 1, 4), ("1 1", -2, 3)]).format()

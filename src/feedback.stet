@@ -1,9 +1,11 @@
 // Turns an answer, as the student wrote it, into what the student is told.
 import ./answer
-import ./coupling { Ket, CombinedLabel, ProductLabel }
+import ./exclusion
 import ./expansion { Expansion }
 import ./grading { Mistakes, Scaling, Signs }
 import ./half { Half }
+import ./ket { Ket }
+import ./label { CombinedLabel, ProductLabel }
 import ./product_state { ProductState }
 import ./question { Solution }
 
@@ -81,7 +83,7 @@ fn why_forbidden(solution: Solution, ket: Ket) -> Text {
 }
 
 fn explain_combined_exclusion(label: CombinedLabel, ket: Ket) -> Text? {
-  match try label.exclusion(ket) {
+  match try exclusion.from_combined(label, ket) {
     :no_such_first => "a spin of {label.spins.first} has no m1 = {ket.first}"
     :no_such_second => "a spin of {label.spins.second} has no m2 = {ket.second}"
     :wrong_sum => {
@@ -92,7 +94,7 @@ fn explain_combined_exclusion(label: CombinedLabel, ket: Ket) -> Text? {
 }
 
 fn explain_product_exclusion(label: ProductLabel, ket: Ket) -> Text? {
-  match try label.exclusion(ket) {
+  match try exclusion.from_product(label, ket) {
     :no_such_total => "these spins can't add to J = {ket.first}"
     :no_such_projection => "a spin of {ket.first} has no M = {ket.second}"
     :wrong_sum => "m1 + m2 = {label.projection()}, but M = {ket.second}"

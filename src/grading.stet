@@ -1,8 +1,8 @@
 // Compares a student's expansion with the derived state, and says what's wrong with it.
 import big { Nat }
 import ./closeness
-import ./coupling { Ket }
 import ./expansion { Expansion }
+import ./ket { Ket }
 import ./rational { MathBig, Rational }
 import ./root { Root }
 

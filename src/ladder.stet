@@ -1,11 +1,13 @@
 // Derives combined states as a student would: find |J, M=J⟩, and lower it a step at a time.
 // Each step keeps its working, so that it can be printed.
-import ./coupling { Ket, CombinedLabel, Spins }
+import ./combined_state { CombinedState }
+import ./coupling { Spins }
 import ./expansion { Expansion }
 import ./half { Half }
+import ./ket { Ket }
+import ./label { CombinedLabel }
 import ./rational { Rational }
 import ./root { Root }
-import ./combined_state { CombinedState }
 
 pub data Step { working: Working, state: CombinedState }
 pub type Working = top(Top) | lowering(Lowering)

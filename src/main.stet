@@ -3,14 +3,16 @@
 import cli
 import io
 import system
-import ./coupling { CombinedLabel, ProductLabel, Refusal, Spins }
+import ./coupling { Spins }
 import ./derivation
 import ./feedback { Outcome }
 import ./half { Half }
+import ./label { CombinedLabel, ProductLabel }
 import ./ladder
 import ./measurement
 import ./product_state { ProductState }
 import ./question { Question }
+import ./refusal { Refusal }
 import ./sheet { Problem, Submission }
 
 // Adds two quantum spins exactly. Write each number like 1, 3/2 or -0.5.

@@ -1,12 +1,12 @@
 // What a measurement can give, and how likely each outcome is. A combined state has the z
 // components of its two spins measured, and a product state its total spin.
 import unicode
-import ./coupling { Ket }
+import ./combined_state { CombinedState }
 import ./expansion { Expansion }
 import ./half { Half }
+import ./ket { Ket }
 import ./product_state { ProductState }
 import ./rational { MathBig, Rational }
-import ./combined_state { CombinedState }
 
 pub fn format_combined(state: CombinedState) -> Text {
   "Measuring the z component of each spin gives:\n"

@@ -1,7 +1,7 @@
 // Slow, plain versions for the tests to compare with. They use none of the program's arithmetic or
 // printing.
 import big { Integer }
-import ./coupling { CombinedLabel }
+import ./label { CombinedLabel }
 import ./root { Root }
 
 // Writes a doubled number.

@@ -1,12 +1,13 @@
 // A product state, written in terms of the combined states. The Clebsch-Gordan coefficients make a
 // real orthogonal matrix, so each one is just read off the combined state that it multiplies.
 import big { Nat }
-import ./coupling { Ket, CombinedLabel, ProductLabel }
+import ./combined_state { CombinedState }
 import ./expansion { Expansion }
+import ./ket { Ket }
+import ./label { CombinedLabel, ProductLabel }
 import ./ladder
 import ./rational { MathBig }
 import ./root { Root }
-import ./combined_state { CombinedState }
 
 pub type ProductState {
   pub readonly label: ProductLabel,

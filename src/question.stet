@@ -1,9 +1,11 @@
 // The two kinds of problem that students are set, and their right answers.
-import ./coupling { Basis, CombinedLabel, ProductLabel, Spins }
+import ./combined_state { CombinedState }
+import ./coupling { Spins }
 import ./expansion { Expansion }
+import ./ket { Basis }
+import ./label { CombinedLabel, ProductLabel }
 import ./ladder
 import ./product_state { ProductState }
-import ./combined_state { CombinedState }
 
 // A combined state is to be expanded in product states, or a product state in combined ones.
 pub type Question = combined_to_product(CombinedLabel) | product_to_combined(ProductLabel)

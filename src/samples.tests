@@ -1,8 +1,10 @@
 // Short ways for tests to write the program's values, or to draw them.
 import random { Rng }
-import ./coupling { Ket, CombinedLabel, ProductLabel, Spins }
+import ./coupling { Spins }
 import ./expansion { Expansion }
 import ./half { Half }
+import ./ket { Ket }
+import ./label { CombinedLabel, ProductLabel }
 import ./rational { MathBig, Rational }
 import ./root { Root }
 

@@ -8,10 +8,12 @@
 //   Ada: (|1,0> + |0,0>) / sqrt(2)
 import printf
 import unicode
-import ./coupling { CombinedLabel, ProductLabel, Refusal, Spins }
+import ./coupling { Spins }
 import ./half { Half }
+import ./label { CombinedLabel, ProductLabel }
 import ./pasted
 import ./question { Question }
+import ./refusal { Refusal }
 
 pub data Problem { question: Question, submissions: List<Submission> = [] }
 

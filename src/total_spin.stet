@@ -4,9 +4,10 @@
 // squares add to one, has the true Clebsch-Gordan coefficients, however it was derived. This shares
 // no formula with the ladder, and doesn't call Go.
 import big { Integer, Nat }
-import ./coupling { Ket, CombinedLabel }
 import ./expansion { Expansion }
 import ./half { Half, Twice }
+import ./ket { Ket }
+import ./label { CombinedLabel }
 
 // Whether J² multiplies the sum by J(J+1). Every square has to fit over `common`.
 pub spec fn is_eigenstate(label: CombinedLabel, sum: Expansion, common: Int) -> Bool {

@@ -2,8 +2,8 @@
 // comes from the one before it, as the program's do, so the two agree only if the program's
 // equations are true.
 import big { Integer }
-import ./coupling { CombinedLabel, ProductLabel }
 import ./half { Half }
+import ./label { CombinedLabel, ProductLabel }
 import ./plain { fraction_text, halved, root_text }
 import ./samples
 

@@ -1,6 +1,6 @@
 // What `states`, `measure`, `derive` and `product` print.
 import server/scenarios { run_command }
-import /src/coupling { CombinedLabel }
+import /src/label { CombinedLabel }
 import /src/samples
 import /src/working
 import ./tool { printed, with_tool }

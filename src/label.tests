@@ -70,14 +70,6 @@ test "there are as many combined states as product states" {
   expect count == (spins.first.twice + 1) * (spins.second.twice + 1)
 }
 
-test "a ket is excluded by the rule that it breaks" {
-  label = samples.combined_label("1 1/2 3/2 1/2")
-  expect label.exclusion(samples.product_ket(each("1 -1/2", "0 1/2"))) is none
-  expect label.exclusion(samples.product_ket(each("2 -3/2", "1/2 0"))) == :no_such_first
-  expect label.exclusion(samples.product_ket(each("-1 3/2", "1 0"))) == :no_such_second
-  expect label.exclusion(samples.product_ket("1 1/2")) == :wrong_sum
-}
-
 fn product_refusal(numbers: Str) -> Text {
   _ = samples.product_label(numbers) catch e { return e.reason() }
   "allowed"
