@@ -24,6 +24,9 @@ pub data BadLine { number: Int, reason: Text }
 
 data Malformed { reason: Text }
 
+// How a line looks decides what it is, but a student's name and answer are kept as they're written.
+type Line { written: Text, seen: Text, is_name_utf8: Bool }
+
 // `current` is the problem that answers are being added to.
 type Reader { finished: List<Problem> = [], spins: Spins? = none, current: Problem? = none }
 
@@ -32,8 +35,7 @@ pub fn parse(bytes: [u8]) -> List<Problem> {
   plain = pasted.with_plain_breaks(bytes)
   var reader = Reader {}
   for index, line in plain.lines() {
-    // Where files were joined, any line may start with a byte order mark.
-    reader.read_line(line.strip_prefix("\u{feff}") else line) catch e {
+    reader.read_line(Line(line)) catch e {
       reason = match e {
         Refusal(refusal) => refusal.reason()
         Malformed(malformed) => malformed.reason
@@ -47,12 +49,24 @@ pub fn parse(bytes: [u8]) -> List<Problem> {
   reader.finished
 }
 
-fn Reader.read_line(edit self, line: [u8]) {
-  seen = pasted.as_seen(line.utf8_lossy())
-  if seen.is_blank() or is_comment(seen) { return }
+fn Line.new(bytes: [u8]) -> Line {
+  // Where files were joined, any line may start with a byte order mark. `as_seen` would drop it,
+  // but a name is taken from what's written, and the mark would become part of it.
+  unmarked = bytes.strip_prefix("\u{feff}") else bytes
+
+  // A byte that isn't UTF-8 becomes U+FFFD, which makes just the answer that it's in unreadable. A
+  // name may have a real U+FFFD, so only its bytes can tell whether it's damaged.
+  written = unmarked.utf8_lossy()
+  seen = pasted.as_seen(written)
+  (name, _) = unmarked.cut(':')
+  Line { written, seen, is_name_utf8: name.utf8() is not none }
+}
+
+fn Reader.read_line(edit self, line: Line) {
+  if line.seen.is_blank() or is_comment(line.seen) { return }
 
   // If "State: 1 0" were taken for a student, the answers below it would get the wrong problem.
-  heading = seen.lower_ascii().replace(":", " ")
+  heading = line.seen.lower_ascii().replace(":", " ")
   words = heading.words().list()
   match words {
     ["spins", ..] => {
@@ -82,18 +96,16 @@ fn is_comment(seen: Str) -> Bool {
   rest.get(0) is not some('0'..='9')
 }
 
-fn Reader.read_submission(edit self, line: [u8]) {
-  (name_bytes, some(answer_bytes)) = line.cut(':') else fail Malformed {
+fn Reader.read_submission(edit self, line: Line) {
+  (seen_name, some(seen_answer)) = line.seen.cut(':') else fail Malformed {
     reason: "expected `spins J1 J2`, `state J M`, `product M1 M2` or `NAME: ANSWER`",
   }
 
-  // A byte that isn't UTF-8 makes just the answer that it's in unreadable.
-  (name, answer) = (name_bytes.utf8_lossy(), answer_bytes.utf8_lossy())
-  if pasted.as_seen(name).is_blank() {
+  if seen_name.is_blank() {
     fail Malformed { reason: "an answer needs a student's name" }
   }
 
-  if resembles_heading(name, answer) {
+  if resembles_heading(seen_name, seen_answer) {
     fail Malformed {
       reason: "this looks like a heading, so write `spins J1 J2`, `state J M` or `product M1 M2`",
     }
@@ -104,31 +116,33 @@ fn Reader.read_submission(edit self, line: [u8]) {
   }
 
   // This comes last, so that any other mistake in the line is the one that's reported.
-  if name_bytes.utf8() is none {
+  if not line.is_name_utf8 {
     fail Malformed { reason: "this name isn't UTF-8, so save the sheet as UTF-8" }
   }
+
+  (name, some(answer)) = line.written.cut(':') else panic("a colon that's seen was written")
 
   // A name keeps its invisible characters, since some languages spell with them.
   student = printf.replace_control_chars(unicode.trim(name))
   problem.submissions.push(Submission { student, answer: pasted.trim(answer) })
 }
 
-// Whether a line such as "Next state: J=1" or "Stat: 1 0" may have been meant as a heading.
+// Whether a line such as "Next state: J=1" or "Stat: 1 0" may have been meant as a heading. It
+// takes the two parts as they're seen.
 fn resembles_heading(name: Str, answer: Str) -> Bool {
   if answer.has('|') or not answer.bytes.any(byte => byte.is_digit()) { return false }
   ends_in_two_numbers(answer) or ["spin", "state", "product"].any(word => has_word(name, word))
 }
 
 fn ends_in_two_numbers(answer: Str) -> Bool {
-  seen = pasted.as_seen(answer)
-  [.., first, second] = seen.words().list() else return false
+  [.., first, second] = answer.words().list() else return false
   half.parse(first) is not none and half.parse(second) is not none
 }
 
 // The plural counts too.
 fn has_word(text: Str, singular: Str) -> Bool {
-  seen = pasted.as_seen(text).lower_ascii()
-  words = unicode.split_where(seen, char => not unicode.is_letter(char))
+  lowered = text.lower_ascii()
+  words = unicode.split_where(lowered, char => not unicode.is_letter(char))
   words.any(word => word.trim_suffix("s") == singular)
 }
 
