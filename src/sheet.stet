@@ -24,6 +24,12 @@ pub data BadLine { number: Int, reason: Text }
 
 data Malformed { reason: Text }
 
+table Heading | usage: Str {
+  spins       | "spins J1 J2"
+  state       | "state J M"
+  product     | "product M1 M2"
+}
+
 // How a line looks decides what it is, but a student's name and answer are kept as they're written.
 type Line { written: Text, seen: Text, is_name_utf8: Bool }
 
@@ -66,27 +72,12 @@ fn Reader.read_line(edit self, line: Line) {
   if line.seen.is_blank() or is_comment(line.seen) { return }
 
   // If "State: 1 0" were taken for a student, the answers below it would get the wrong problem.
-  heading = line.seen.lower_ascii().replace(":", " ")
-  words = heading.words().list()
-  match words {
-    ["spins", ..] => {
-      (first, second) = parse_pair(words[1..], "spins J1 J2")
-      @finish_problem()
-      @spins = Spins(first, second)
-    }
-    ["state", ..] => {
-      (total, projection) = parse_pair(words[1..], "state J M")
-      spins = @spins else fail Malformed { reason: "a state needs a `spins` line above it" }
-      @finish_problem()
-      @current = Problem { question: :combined_to_product(CombinedLabel(spins, total, projection)) }
-    }
-    ["product", ..] => {
-      (first, second) = parse_pair(words[1..], "product M1 M2")
-      spins = @spins else fail Malformed { reason: "a product needs a `spins` line above it" }
-      @finish_problem()
-      @current = Problem { question: :product_to_combined(ProductLabel(spins, first, second)) }
-    }
-    else => @read_submission(line)
+  spaced = line.seen.lower_ascii().replace(":", " ")
+  words = spaced.words().list()
+  if words.first() is some(word) and Heading.from_name(word) is some(heading) {
+    @read_heading(heading, words[1..])
+  } else {
+    @read_submission(line)
   }
 }
 
@@ -94,6 +85,28 @@ fn Reader.read_line(edit self, line: Line) {
 fn is_comment(seen: Str) -> Bool {
   rest = seen.trim().strip_prefix("#") else return false
   rest.get(0) is not some('0'..='9')
+}
+
+fn Reader.read_heading(edit self, heading: Heading, numbers: [Str]) {
+  (first, second) = parse_pair(numbers, heading.usage)
+  @finish_problem()
+  match heading {
+    :spins => @spins = Spins(first, second)
+    :state =>
+      @start_problem(:combined_to_product(CombinedLabel(@spins_for(heading), first, second)))
+    :product =>
+      @start_problem(:product_to_combined(ProductLabel(@spins_for(heading), first, second)))
+  }
+}
+
+fn Reader.spins_for(self, heading: Heading) -> Spins {
+  @spins else fail Malformed { reason: "a {heading.name} needs a `spins` line above it" }
+}
+
+fn Reader.start_problem(edit self, question: Question) { @current = Problem { question } }
+
+fn Reader.finish_problem(edit self) {
+  if @current.take() is some(problem) { @finished.push(problem) }
 }
 
 fn Reader.read_submission(edit self, line: Line) {
@@ -144,10 +157,6 @@ fn has_word(text: Str, singular: Str) -> Bool {
   lowered = text.lower_ascii()
   words = unicode.split_where(lowered, char => not unicode.is_letter(char))
   words.any(word => word.trim_suffix("s") == singular)
-}
-
-fn Reader.finish_problem(edit self) {
-  if @current.take() is some(problem) { @finished.push(problem) }
 }
 
 fn parse_pair(words: [Str], usage: Str) -> (Half, Half) {
