@@ -1,7 +1,8 @@
 // Reads a student's expansion, such as (|1,-1/2> + sqrt(2) |0,1/2>) / sqrt(3).
 //
-//   sum     = product, with more joined by + or -. Any of them may start with `+ -`, a minus.
-//   product = an optional sign, and factors joined by *, / or nothing
+//   sum     = one or more terms
+//   term    = its signs, which term_sign.stet reads, and a product
+//   product = factors joined by *, / or nothing
 //   factor  = number | √ factor | ket | ( sum )
 import big { Integer }
 import scan { Scanner }
@@ -11,12 +12,14 @@ import ./ket { Basis, Ket }
 import ./pasted
 import ./rational { MathBig, Rational }
 import ./root { Root }
+import ./term_sign { Place }
 
 const number_bytes = ascii_set("0123456789.")
 const half_bytes = ascii_set("0123456789./+-")
 const letters = ascii_set_where(byte => byte.is_letter())
 
 type Value = number(Root) | kets(Expansion)
+type Term { value: Value, start: Size }
 
 table example_ket(basis: Basis) -> Str {
   :product  => "|1,-1/2>"
@@ -41,35 +44,34 @@ pub fn parse(text: Str, basis: Basis) -> Expansion {
 }
 
 fn parse_sum(edit input: Scanner, basis: Basis) -> Value {
-  if starts_plus_then_minus(input.rest) { input.expect_token("+") }
-  start = next_offset(edit input)
-  first = parse_product(edit input, basis)
-  if not is_at_sign(edit input) { return first }
+  first = parse_term(edit input, basis, :first)
+  if not term_sign.is_next(edit input) { return first.value }
 
-  :kets(first_kets) = first else fail input.error_at(start, "this term has no ket")
+  :kets(first_kets) = first.value else fail input.error_at(first.start, "this term has no ket")
   var sum = first_kets
-  while is_at_sign(edit input) {
-    // A minus is left to be read as the product's own sign.
-    _ = input.eat("+")
-    at = next_offset(edit input)
-    :kets(more) =
-      parse_product(edit input, basis) else fail input.error_at(at, "this term has no ket")
+  while term_sign.is_next(edit input) {
+    term = parse_term(edit input, basis, :later)
+    :kets(more) = term.value else fail input.error_at(term.start, "this term has no ket")
     sum.add_all(more) catch e {
-      fail input.error_at(at, "the coefficients of {e.ket} don't add to a single root")
+      fail input.error_at(term.start, "the coefficients of {e.ket} don't add to a single root")
     }
   }
 
   :kets(sum)
 }
 
-// Whether the signs that come next are just `+ -`. With no space, they'd be ambiguous.
-fn starts_plus_then_minus(rest: Str) -> Bool {
-  var ahead = scan.new(rest)
-  ahead.eat_token("+ ") and ahead.eat_token("-") and not is_at_sign(edit ahead)
+fn parse_term(edit input: Scanner, basis: Basis, place: Place) -> Term {
+  sign = term_sign.parse(edit input, place)
+  product = parse_product(edit input, basis)
+
+  // The token that ends a term is met before the term is judged as a whole.
+  term_sign.refuse_plus_minus(edit input)
+
+  value = if sign.is_negative { product.times(Root.one().negated()) } else { product }
+  Term { value, start: sign.start }
 }
 
 fn parse_product(edit input: Scanner, basis: Basis) -> Value {
-  is_negative = not input.eat_token("+") and input.eat_token("-")
   var product = parse_factor(edit input, basis), follows_division = false
   loop {
     at = next_offset(edit input)
@@ -93,7 +95,7 @@ fn parse_product(edit input: Scanner, basis: Basis) -> Value {
     follows_division = is_division
   }
 
-  if is_negative { product.times(Root.one().negated()) } else { product }
+  product
 }
 
 // Whether what comes next can multiply with no `*`. Digits can't, or 1 1/2 would be read as 1/2.
@@ -122,6 +124,7 @@ fn parse_factor(edit input: Scanner, basis: Basis) -> Value {
       else fail input.error_at(at, "what's under a root must be a fraction that isn't negative")
   }
 
+  term_sign.refuse_plus_minus(edit input)
   number = parse_decimal(input.eat_while(number_bytes))
     else fail input.error_at(at, "expected a number, a square root or a ket")
   :number(Root.from_rational(number))
@@ -162,8 +165,7 @@ fn parse_total_and_projection(edit input: Scanner) -> (Half, Half) {
 }
 
 fn parse_quantum_number(edit input: Scanner, name: Str, is_named: Bool) -> Half {
-  _ = input.skip_to_token()
-  at = input.offset()
+  at = next_offset(edit input)
   word = input.eat_while(letters)
   is_as_expected = if is_named {
     word.equals_no_case_ascii(name) and input.eat_token("=")
@@ -179,8 +181,7 @@ fn parse_quantum_number(edit input: Scanner, name: Str, is_named: Bool) -> Half 
 }
 
 fn parse_half(edit input: Scanner, name: Str) -> Half {
-  _ = input.skip_to_token()
-  at = input.offset()
+  at = next_offset(edit input)
   half.parse(input.eat_while(half_bytes)) else fail input.error_at(at, "{name} {half.requirement}")
 }
 
@@ -213,12 +214,8 @@ fn Value.times(self, factor: Root) -> Value {
   }
 }
 
-fn is_at_sign(edit input: Scanner) -> Bool { input.skip_to_token() is some('+' | '-') }
-
-// Skips any spaces, and returns where the next token outside a ket starts. No token may be `+-`,
-// which could stand for ±.
+// Skips any spaces, and returns where the next token starts.
 fn next_offset(edit input: Scanner) -> Size {
   _ = input.skip_to_token()
-  if input.rest.starts_with("+-") { fail input.error("+- is ambiguous, so write + or -") }
   input.offset()
 }
