@@ -1,5 +1,5 @@
-// Compares a student's expansion with the derived state, and says what's wrong with it. The terms
-// that the claims use are defined in grading_spec.stet.
+// Compares a student's expansion with the derived state, and says what's wrong with it. The spec
+// functions that its claims use are in grading_spec.stet.
 part grading_spec
 
 import big { Nat }
@@ -11,7 +11,9 @@ import ./root { Root }
 
 pub type Verdict = correct | correct_but_for_sign | rejected(Mistakes)
 
-// Each kind is found apart from the others, so that one doesn't hide another.
+// An answer may have several kinds at once. Only `scaling` depends on the others: an answer with
+// forbidden or missing terms is never close, and isn't blamed for its overall scale if its own
+// squares add to one.
 pub data Mistakes {
   forbidden: List<Ket>,  // in the answer, but not in the state
   missing: List<Ket>,    // in the state, but not in the answer
@@ -64,13 +66,11 @@ pub fn grade(expected: Expansion, given: Expansion) -> Verdict {
     == is_close(expected, given)
 
   shared = expected.terms.keys().filter(ket => given.terms.has(ket))
+  (forbidden, missing) = (given.kets_not_in(expected), expected.kets_not_in(given))
+  has_right_kets = forbidden.is_empty() and missing.is_empty()
   signs = compare_signs(expected, given, shared)
-  mistakes = Mistakes {
-    forbidden: given.kets_not_in(expected),
-    missing: expected.kets_not_in(given),
-    scaling: find_scaling(expected, given, shared),
-    signs: signs.if_mixed(),
-  }
+  scaling = find_scaling(expected, given, shared, has_right_kets)
+  mistakes = Mistakes { forbidden, missing, scaling, signs: signs.if_mixed() }
 
   // A state is never zero, so it's never its own negative.
   prove expected.terms.has(expected.terms.keys()[0])
@@ -142,38 +142,42 @@ fn has_same_size(expected: Expansion, given: Expansion, ket: Ket) -> Bool {
   given.coefficient(ket).square().has_same_value(expected.coefficient(ket).square())
 }
 
-fn has_close_size(expected: Expansion, given: Expansion, ket: Ket) -> Bool {
+fn has_nearly_same_size(expected: Expansion, given: Expansion, ket: Ket) -> Bool {
   claim if is_shared(expected, given, ket) { result == is_close_at(expected, given, ket) }
 
   closeness.has_close_size(expected.coefficient(ket), given.coefficient(ket))
 }
 
-fn has_close_terms(expected: Expansion, given: Expansion) -> Bool {
+fn has_nearly_same_sizes(expected: Expansion, given: Expansion) -> Bool {
+  proved require has_same_kets(expected, given)
   claim result == is_close_at_every_ket(expected, given)
 
-  given.kets_not_in(expected).is_empty()
-    and expected.kets_not_in(given).is_empty()
-    and expected.terms.keys().all(ket => has_close_size(expected, given, ket))
+  expected.terms.keys().all(ket => has_nearly_same_size(expected, given, ket))
 }
 
 // Compares the sizes of the coefficients of the kets that both expansions have.
-fn find_scaling(expected: Expansion, given: Expansion, shared: [Ket]) -> Scaling? {
+fn find_scaling(
+  expected: Expansion,
+  given: Expansion,
+  shared: [Ket],
+  has_right_kets: Bool,
+) -> Scaling? {
   proved require every ket: Ket { shared.has(ket) == is_shared(expected, given, ket) }
+  proved require has_right_kets == has_same_kets(expected, given)
 
   claim is_true_of_scaling(expected, given, result)
   claim (result is some(:inexact)) == is_close(expected, given)
 
   spec has_right_sizes = every ket in shared { has_same_size(expected, given, ket) }
   claim if has_right_sizes { result is none }
-  claim if given.kets_not_in(expected).is_empty()
-      and expected.kets_not_in(given).is_empty()
-      and result is none {
-    has_right_sizes
-  }
+  claim if has_right_kets and result is none { has_right_sizes }
+
+  // An answer with a forbidden or missing term is never close.
+  prove if is_close_at_every_ket(expected, given) { has_right_kets }
 
   wrong = shared.filter(ket => not has_same_size(expected, given, ket))
   if wrong.is_empty() { return none }
-  if has_close_terms(expected, given) { return :inexact }
+  if has_right_kets and has_nearly_same_sizes(expected, given) { return :inexact }
 
   ratio = squared_ratio(expected, given, wrong[0])
   if shared.any(ket => not squared_ratio(expected, given, ket).has_same_value(ratio)) {
@@ -183,9 +187,7 @@ fn find_scaling(expected: Expansion, given: Expansion, shared: [Ket]) -> Scaling
   prove is_scaled_by(expected, given, size_ratio(expected, given, wrong[0]))
 
   // A student who had the wrong terms, and normalized those correctly, has made only one mistake.
-  has_wrong_terms =
-    not given.kets_not_in(expected).is_empty() or not expected.kets_not_in(given).is_empty()
-  if has_wrong_terms and is_normalized(given) { return none }
+  if not has_right_kets and is_normalized(given) { return none }
 
   factor = Root { signed_square: ratio.reduced() }
   prove every ket in shared {

@@ -25,6 +25,10 @@ spec fn is_shared(expected: Expansion, given: Expansion, ket: Ket) -> Bool {
   expected.terms.has(ket) and given.terms.has(ket)
 }
 
+spec fn has_same_kets(expected: Expansion, given: Expansion) -> Bool {
+  every ket: Ket { expected.terms.has(ket) == given.terms.has(ket) }
+}
+
 // This is 1 if the ket has the same sign in both, -1 if it's reversed, and 0 if either lacks it.
 spec fn relative_sign(expected: Expansion, given: Expansion, ket: Ket) -> Int {
   right = expected.terms.get(ket) else return 0
