@@ -33,9 +33,10 @@ pub proof fn close_roots_lie_between(size: Int, square: Int, gap: Int) {
   claim roots_are_within(size * size, square, gap * gap)
     == (lowest * lowest <= square <= highest * highest)
 
-  // The definition tests a quadratic in `square`, whose zeros are the squares of size ± gap.
   excess = size * size + square - gap * gap
   (low, high) = ((size - gap) * (size - gap), highest * highest)
+
+  // The definition tests a quadratic in `square`, whose zeros are the squares of size ± gap.
   prove excess * excess - 4 * (size * size) * square == (square - low) * (square - high)
   positive_outside_zeros(square, low, high)
 }
