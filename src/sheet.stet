@@ -62,10 +62,13 @@ fn Line.new(bytes: [u8]) -> Line {
 
   // A byte that isn't UTF-8 becomes U+FFFD, which makes just the answer that it's in unreadable. A
   // name may have a real U+FFFD, so only its bytes can tell whether it's damaged.
-  written = unmarked.utf8_lossy()
+  (written, is_name_utf8): (Text, Bool) = match unmarked.utf8() {
+    some(text) => (text, true)
+    none => (unmarked.utf8_lossy(), unmarked.cut(':').0.utf8() is not none)
+  }
+
   seen = pasted.as_seen(written)
-  (name, _) = unmarked.cut(':')
-  Line { written, seen, is_name_utf8: name.utf8() is not none }
+  Line { written, seen, is_name_utf8 }
 }
 
 fn Reader.read_line(edit self, line: Line) {
@@ -73,9 +76,9 @@ fn Reader.read_line(edit self, line: Line) {
 
   // If "State: 1 0" were taken for a student, the answers below it would get the wrong problem.
   spaced = line.seen.lower_ascii().replace(":", " ")
-  words = spaced.words().list()
-  if words.first() is some(word) and Heading.from_name(word) is some(heading) {
-    @read_heading(heading, words[1..])
+  var words = spaced.words()
+  if words.next() is some(word) and Heading.from_name(word) is some(heading) {
+    @read_heading(heading, words.list())
   } else {
     @read_submission(line)
   }
