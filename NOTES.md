@@ -18,8 +18,8 @@ None.
 7. An answer is told that its signs suit the spins in the other order just if it's rejected, and is
    exactly the product state of the exchanged spins, or that with every sign reversed.
 8. A close answer is rejected, and is told `Not exact` in place of `Wrong scaling`. No other answer
-   is told that. An answer is close if it has just the right kets, some size is wrong, and every size
-   is at most 0.005 from the right one. That's judged exactly, however many digits it has.
+   is told that. An answer is close if it has just the right kets, some size is wrong, and every
+   size is at most 0.005 from the right one. That's judged exactly, however many digits it has.
 9. However a sheet's lines end, each is blank, a comment, a heading or an answer that's reported and
    counted once, or else the sheet is refused.
 10. Swapping one kind of line ending, space or minus for another changes no verdict, reason or
@@ -33,15 +33,15 @@ None.
 - A table of probabilities leaves out the outcomes that can't happen.
 - `check` and `check-product` refuse `-h` or `--help` after their numbers, so that no answer gets
   help's exit code of 0. Put `--` before an answer to have it checked whatever it is.
-- There's no limit on work. Spins near a billion can take hours, and an answer of 100 kB that's built
-  to be slow can hold up a sheet for minutes.
+- There's no limit on work. Spins near a billion can take hours, and an answer of 100 kB that's
+  built to be slow can hold up a sheet for minutes.
 
 ### Reading an answer
-- An answer is unreadable if it has a phase such as `i`, a sum in a coefficient such as `√(1 - 1/3)`,
-  a leading `|1,0> =`, or nesting that's 200 levels deep or more. So is one that could mean two
-  things, such as `1/2√3` or `1 1/2`.
-- A term's signs are one sign, `+ -`, or between terms `+ +`. Any other run is unreadable, and at the
-  start of an answer or after `(` its second sign is blamed.
+- An answer is unreadable if it has a phase such as `i`, a sum in a coefficient such as
+  `√(1 - 1/3)`, a leading `|1,0> =`, or nesting that's 200 levels deep or more. So is one that could
+  mean two things, such as `1/2√3` or `1 1/2`.
+- A term's signs are one sign, `+ -`, or between terms `+ +`. Any other run is unreadable, and at
+  the start of an answer or after `(` its second sign is blamed.
 - Spaces can't split a number in a ket, so `M = - 1` is unreadable.
 - A repeated ket is collected, from left to right. If its coefficients don't add to a single root,
   the answer is unreadable, even if they'd cancel later.
@@ -58,7 +58,8 @@ None.
   squares add to one.
 
 ### Reading a sheet
-- A line is a heading if it looks as though its first word is `spins`, `state` or `product`, in any
+- A heading is read as it looks, as an answer is, so an invisible character in it is ignored.
+- A line is a heading if its first word is `spins`, `state` or `product`, in any
   case and with or without a colon. It's never taken for a student's.
 - A `NAME: ANSWER` line with no `|` in its answer is refused as a mistyped heading in two cases. One
   is that its name has the word spin, state or product, or a plural of one, and its answer has a
