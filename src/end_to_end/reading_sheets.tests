@@ -5,7 +5,6 @@ import unicode
 import server/scenarios { CommandResult, run_command }
 import /src/pasting
 import /src/sheet { heading_advice, line_advice, order_advice }
-import /src/written
 import ./tool { not_accepted, refused, with_tool }
 
 // Refusals
