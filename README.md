@@ -158,8 +158,8 @@ That's its only reason, unless just some of its signs are reversed. Rounding can
 
 ## The fine print
 ### Answers
-Two ways of writing are ambiguous. Each makes an answer unreadable, so it's neither accepted nor
-rejected.
+An ambiguous answer is unreadable, so it's neither accepted nor rejected. Two cases are easy to
+write by accident.
 - Outside a ket, a plus can't be followed at once by any minus, since `+-` may stand for ±. With a
   space between them, `+ -` is a minus, between terms, at the start of an answer and just after `(`.
 - `√` or `sqrt` can't be followed by a bare `1`, a `/` and a digit, with or without spaces, since
