@@ -203,7 +203,7 @@ a byte is ignored in a comment, and in an answer it makes just that answer unrea
 
 ### Large spins
 Work grows quickly with the spins. `measure 100 100 100 0` takes about a second, and
-`measure 500 500 500 0` about a minute. A product state needs a derivation for every J, so
+`measure 500 500 500 0` a minute or two. A product state needs a derivation for every J, so
 `product 25 25 0 0` takes about three seconds, and `product 80 80 0 0` about two minutes.
 
 A repeated heading repeats its derivation, so with large spins it pays to put all of a problem's
